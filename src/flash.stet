@@ -1,0 +1,80 @@
+// Simulated NAND flash. As on a real chip, a block's pages are programmed in order, and can't be
+// programmed again until the whole block is erased. Breaking one of those rules is a panic.
+
+import ./life { Life }
+
+// Page numbers are stored in 32 bits, with one value kept to mean "no page".
+pub const max_pages = 0xffff_ffff
+
+// A number of pages or blocks.
+pub type Count = Int where 1 <= it <= max_pages
+
+// What's written in a page's spare area, beside its data.
+pub data Tag {
+  address: u32,
+  group: u32,
+  // The number of host writes that came before this page's. A copy keeps the original's.
+  written_at: Size,
+  predicted_life: Life,
+}
+
+// Pages are numbered across the whole chip, starting with those of block 0.
+pub type Flash {
+  pub readonly pages_per_block: Count,
+  pub readonly page_size: Size,
+  // An erased page has no tag.
+  pub readonly tags: List<Tag?>,
+  bytes: List<u8>,
+  // The chip counts its own work, so a report doesn't have to take the drive's word for it.
+  pub readonly writes: Size = 0,
+  pub readonly erases: Size = 0,
+}
+
+pub fn Flash.new(blocks: Count, pages_per_block: Count, page_size: Size) -> Flash {
+  pages = blocks * pages_per_block
+  Flash {
+    pages_per_block,
+    page_size,
+    tags: List.filled(pages, none),
+    bytes: List.filled(pages * page_size, u8(0)),
+  }
+}
+
+pub fn Flash.tag(self, page: Size) -> Tag { @tags[page] else panic("an erased page has no tag") }
+
+pub fn Flash.read(self, page: Size) -> [u8] {
+  require page < @tags.size, @tags[page] is not none
+
+  @bytes[page * @page_size..(page + 1) * @page_size]
+}
+
+pub fn Flash.program(edit self, page: Size, tag: Tag, contents: [u8]) {
+  require contents.size == @page_size
+
+  @program_tag(page, tag)
+  @bytes[page * @page_size..(page + 1) * @page_size].copy_from(contents)
+}
+
+// Programs a page with another page's data and a new tag, as NAND's copy-back command does.
+pub fn Flash.copy_back(edit self, from: Size, to: Size, tag: Tag) {
+  require from < @tags.size, @tags[from] is not none
+
+  @program_tag(to, tag)
+  @bytes.copy_items(from * @page_size, to * @page_size, @page_size)
+}
+
+fn Flash.program_tag(edit self, page: Size, tag: Tag) {
+  if @tags[page] is not none { panic("a page is erased before it's programmed again") }
+  if page % @pages_per_block > 0 and @tags[page - 1] is none {
+    panic("a block's pages are programmed in order")
+  }
+
+  @tags[page] = tag
+  @writes += 1
+}
+
+// The bytes are left as they are, since nothing can read a page that has no tag.
+pub fn Flash.erase(edit self, block: Size) {
+  @tags[block * @pages_per_block..(block + 1) * @pages_per_block].fill(none)
+  @erases += 1
+}
