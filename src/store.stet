@@ -18,8 +18,6 @@ pub fn Store.new(take flash: Flash, capacity: Size) -> Store {
   Store { flash, pages: List.filled(capacity, no_page) }
 }
 
-pub fn Store.capacity(self) -> Size { @pages.size }
-
 pub fn Store.page_of(self, address: Size) -> Size? {
   page = @pages[address]
   if page == no_page { none } else { Int(page) }
