@@ -1,0 +1,40 @@
+// Learns how long the pages in each address range survive, in two bytes for each range.
+//
+// An estimate is a moving average on the logarithmic scale. So one page that lived a million times
+// longer than its neighbors nudges their estimate, where it would swamp a plain average.
+
+import ./flash { Count }
+import ./life { Level, Life, lasting, lasting_level, level_of, life_at }
+
+// Each life that's seen moves its range's estimate an eighth of the way toward it.
+const smoothing = 8
+
+type Estimate = u16 where it <= lasting_level
+
+pub type Predictor { range_size: Count, estimates: List<Estimate> }
+
+// Splits the addresses into at most `ranges` equal ranges. Each is expected to last until one of
+// its pages is overwritten.
+pub fn Predictor.new(capacity: Count, ranges: Count) -> Predictor {
+  claim result.bytes() <= 2 * ranges
+
+  range_size = capacity.ceil_div(ranges)
+  Predictor { range_size, estimates: List.filled(capacity.ceil_div(range_size), lasting_level) }
+}
+
+pub fn Predictor.predict(self, address: Size) -> Life { life_at(@estimates[address / @range_size]) }
+
+// Learns from a page that has just been overwritten.
+pub fn Predictor.learn(edit self, address: Size, lived: Life) {
+  claim @bytes() == (old self).bytes()
+
+  edit estimate = @estimates[address / @range_size]
+  estimate = u16(blend(estimate, level_of(lived)))
+}
+
+pub fn Predictor.bytes(self) -> Int { 2 * @estimates.size }
+
+fn blend(estimate: Level, seen: Level) -> Level {
+  // `lasting` was a guess and not evidence, so the first life that's seen replaces it.
+  if estimate == lasting_level { seen } else { estimate + (seen - estimate) / smoothing }
+}
