@@ -1,0 +1,80 @@
+// Sorts predicted lives into groups, from the shortest-lived, which is 0, to the longest-lived.
+//
+// The boundaries follow a histogram of recent predictions, so that each group gets a similar share
+// of the pages being written. Copies count too, which draws groups toward the lives that cost most.
+
+import ./flash { Count }
+import ./life { Life, lasting, lasting_level, level_of, levels_per_doubling, life_at }
+
+const levels_per_bucket = levels_per_doubling / 2
+
+// The histogram's last bucket, which holds only `lasting`.
+const lasting_bucket = lasting_level / levels_per_bucket
+
+// The histogram loses an eighth of its counts each time that the boundaries move.
+const decay = 8
+
+pub type Groups {
+  // The shortest life of each group but the first.
+  pub readonly boundaries: List<Life>,
+  histogram: [Size; lasting_bucket + 1] = [0; lasting_bucket + 1],
+}
+  claim @boundaries.is_sorted()
+
+// Until the first call of `adapt`, only the pages that are expected to last are set apart.
+pub fn Groups.new(count: Count) -> Groups { Groups { boundaries: List.filled(count - 1, lasting) } }
+
+pub fn Groups.group_for(self, life: Life) -> Size {
+  claim result <= @boundaries.size
+  claim every at, boundary in @boundaries { (at < result) == (boundary <= life) }
+
+  @boundaries.find_where(boundary => life < boundary) else @boundaries.size
+}
+
+// Returns a new prediction for a page in `group` that has outlived its old one. It's expected to
+// live as long again, and at least long enough for the next group, or to stay in the last one.
+pub fn Groups.extended_life(self, group: Size, age: Size) -> Life {
+  require age >= 1
+
+  claim result > age
+  claim @group_for(result) >= min(group + 1, @boundaries.size)
+
+  next_group = min(group + 1, @boundaries.size)
+  if next_group == 0 { 2 * age } else { max(2 * age, @boundaries[next_group - 1]) }
+}
+
+// Counts a page that has been written or copied with this prediction.
+pub fn Groups.record(edit self, life: Life) { @histogram[level_of(life) / levels_per_bucket] += 1 }
+
+// Moves the boundaries to suit the recent predictions.
+pub fn Groups.adapt(edit self) {
+  place_boundaries(edit @boundaries, @histogram)
+  for edit count in @histogram { count -= count.ceil_div(decay) }
+}
+
+// Ends each group once it has its share of the pages that the groups before it left. A bucket is
+// never split, so pages with one life stay together, and don't use up the other groups.
+fn place_boundaries(edit boundaries: [Life], histogram: [Size; lasting_bucket + 1]) {
+  claim boundaries.is_sorted()
+
+  boundaries.fill(lasting)
+  var group = 0, in_group = 0, left: Int = histogram.sum()
+  for bucket in 0..lasting_bucket {
+    invariant boundaries.is_sorted()
+    invariant every at, boundary in boundaries {
+      if at < group { boundary <= life_at(bucket * levels_per_bucket) } else { boundary == lasting }
+    }
+
+    prove life_at(bucket * levels_per_bucket) <= life_at((bucket + 1) * levels_per_bucket) by {
+      cases bucket
+    }
+
+    if group == boundaries.size { return }
+    in_group += histogram[bucket]
+    groups_left = boundaries.size + 1 - group
+    if in_group > 0 and in_group >= left / groups_left {
+      boundaries[group] = life_at((bucket + 1) * levels_per_bucket)
+      (group, in_group, left) = (group + 1, 0, left - in_group)
+    }
+  }
+}

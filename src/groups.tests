@@ -1,0 +1,56 @@
+fn Groups.record_many(edit self, life: Life, pages: Int) {
+  for _ in 0..pages { @record(life) }
+}
+
+test "a life on a boundary belongs to the longer-lived group" {
+  groups = Groups { boundaries: [10, 10, 500] }
+  expect [1, 9, 10, 499, 500, lasting].map(life => groups.group_for(life)) == [0, 0, 2, 2, 3, 3]
+}
+
+test "a flood of one life takes only one group" {
+  var groups = Groups.new(4)
+  for (life, pages) in [(100, 900), (5000, 70), (200_000, 20), (lasting, 10)] {
+    groups.record_many(life, pages)
+  }
+
+  groups.adapt()
+  expect groups.boundaries == [128, 6144, 262_144]
+}
+
+test "the boundaries forget lives that are no longer seen" {
+  var groups = Groups.new(2)
+  groups.record_many(100, 1000)
+  groups.adapt()
+  expect groups.boundaries == [128]
+
+  for _ in 0..20 {
+    groups.record_many(5000, 60)
+    groups.record_many(200_000, 40)
+    groups.adapt()
+  }
+
+  expect groups.boundaries == [6144]
+}
+
+test "an extended life is twice the age, or the next group's shortest" {
+  groups = Groups { boundaries: [10, 500] }
+  expect groups.extended_life(0, 3) == 10
+  expect groups.extended_life(0, 300) == 600
+  expect groups.extended_life(2, 600) == 1200
+}
+
+test "a page in the last group stays there, though the boundaries have passed it" {
+  groups = Groups { boundaries: [10, 500] }
+  expect groups.group_for(groups.extended_life(2, 3)) == 2
+}
+
+test "a longer life never selects a shorter-lived group" (seen: List<Life>, a: Life, b: Life) {
+  var groups = Groups.new(each(1, 2, 6, 200))
+  for life in seen {
+    groups.record_many(life, 4)
+    groups.adapt()
+    expect groups.boundaries.is_sorted()
+    expect groups.group_for(min(a, b)) <= groups.group_for(max(a, b))
+    expect groups.group_for(lasting) == groups.boundaries.size
+  }
+}
