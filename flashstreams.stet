@@ -4,11 +4,10 @@
 pub module
 
 import ./src/drive
+import ./src/flash
+import ./src/life
 import ./src/options
 import ./src/report
-import ./src/flash
-
-pub type Count = flash.Count
 
 // Reads and writes pages by address.
 pub type Drive = drive.Drive
@@ -17,6 +16,14 @@ pub type AccessError = drive.AccessError
 // The shape of a drive.
 pub type Options = options.Options
 pub type OptionsError = options.OptionsError
+pub type Count = flash.Count
+
+// A page's life, in host writes. `lasting` means that it isn't expected to be overwritten.
+pub type Life = life.Life
+pub const lasting = life.lasting
+
+// The group that a page is in, and the prediction that put it there.
+pub type Tag = flash.Tag
 
 // The work that a drive has done.
 pub type Counts = report.Counts

@@ -2,10 +2,17 @@
 
 import ./blocks { Blocks }
 import ./flash { Flash, Tag }
-import ./life { lasting }
+import ./groups { Groups }
+import ./life { Life }
 import ./options { Options, OptionsError }
+import ./predictor { Predictor }
 import ./report { Counts }
 import ./store { Destination, Store }
+
+// The boundaries move 16 times for each capacity's worth of writes, so that a burst that's small
+// beside the drive doesn't upset them. A tiny drive still waits for enough writes to go by.
+const adaptations_per_fill = 16
+const min_adaptation_period = 64
 
 pub type AccessError = no_such_address(Int) | wrong_page_size(Size)
 
@@ -22,6 +29,8 @@ pub type Drive {
   pub readonly options: Options,
   store: Store,
   blocks: Blocks,
+  predictor: Predictor,
+  groups: Groups,
   // This is also the drive's clock.
   host_writes: Size = 0,
   copies: Size = 0,
@@ -34,7 +43,9 @@ pub fn Drive.new(options: Options) -> Drive fails OptionsError {
   Drive {
     options,
     store: Store.new(flash, options.capacity),
-    blocks: Blocks.new(options.blocks, options.pages_per_block, 1),
+    blocks: Blocks.new(options.blocks, options.pages_per_block, options.groups),
+    predictor: Predictor.new(options.capacity, options.ranges),
+    groups: Groups.new(options.groups),
   }
 }
 
@@ -48,14 +59,42 @@ pub fn Drive.write(edit self, address: Int, contents: [u8]) fails AccessError {
   checked = @checked_address(address)
   if contents.size != @options.page_size { fail :wrong_page_size(contents.size) }
 
-  if @store.page_of(checked) is some(replaced) { @blocks.mark_dead(replaced, @host_writes) }
-  to = @allocate(checked, @host_writes)
+  now = @host_writes
+  to = @allocate(checked, now, @predictor.predict(checked))
+  if @store.page_of(checked) is some(replaced) {
+    @predictor.learn(checked, now - @store.flash.tag(replaced).written_at)
+    @blocks.mark_dead(replaced, now)
+  }
+
   @store.write(to, contents)
   @host_writes += 1
 
-  // A write uses one page, and cleaning gains at least one, so the room never falls below this.
-  if @blocks.room <= @options.pages_per_block { @clean() }
+  period = max(@options.capacity / adaptations_per_fill, min_adaptation_period)
+  if @host_writes % period == 0 { @groups.adapt() }
+
+  // A write uses one page and cleaning gains at least one, so cleaning always starts with this much
+  // room. That's enough for a victim's pages even if every other group has just opened a block.
+  if @blocks.room <= @options.groups * @options.pages_per_block { @clean() }
 }
+
+// The life that the next write would be given, if it were to this address.
+pub fn Drive.predicted_life(self, address: Int) -> Life fails AccessError {
+  @predictor.predict(@checked_address(address))
+}
+
+// The group that a predicted life selects now. Group 0 is the shortest-lived.
+pub fn Drive.group_for(self, life: Life) -> Size { @groups.group_for(life) }
+
+// The shortest life of each group but the first, in order.
+pub fn Drive.boundaries(self) -> [Life] { @groups.boundaries }
+
+// Says how an address's data was last placed, or returns none if it was never written.
+pub fn Drive.tag(self, address: Int) -> Tag? fails AccessError {
+  @store.flash.tag(try @store.page_of(@checked_address(address)))
+}
+
+// The size of the tables that predict lives and choose groups.
+pub fn Drive.predictor_bytes(self) -> Int { @predictor.bytes() + @groups.bytes() }
 
 pub fn Drive.counts(self) -> Counts {
   Counts {
@@ -71,11 +110,27 @@ fn Drive.checked_address(self, address: Int) -> u32 fails AccessError {
   u32(address)
 }
 
-fn Drive.allocate(edit self, address: u32, written_at: Size) -> Destination {
+// Finds a page for a write or a copy, in the group that its predicted life selects.
+fn Drive.allocate(edit self, address: u32, written_at: Size, predicted_life: Life) -> Destination {
+  claim result.tag.group == @group_for(result.tag.predicted_life)
+
+  group = @group_for(predicted_life)
+  @groups.record(predicted_life)
   Destination {
-    page: @blocks.allocate(0, @host_writes),
-    tag: Tag { address, group: 0, written_at, predicted_life: lasting },
+    page: @blocks.allocate(group, @host_writes),
+    tag: Tag { address, group: u32(group), written_at, predicted_life },
   }
+}
+
+// The prediction for a page that's about to be copied.
+fn Drive.revised_life(self, tag: Tag) -> Life {
+  claim result >= tag.predicted_life
+  claim if @host_writes > tag.written_at + tag.predicted_life {
+    @group_for(result) > tag.group or @group_for(result) == @boundaries().size
+  }
+
+  age = @host_writes - tag.written_at
+  if age > tag.predicted_life { @groups.extended_life(tag.group, age) } else { tag.predicted_life }
 }
 
 // Copies the live pages out of one full block, and erases it.
@@ -84,7 +139,7 @@ fn Drive.clean(edit self) {
   pages_per_block = @store.flash.pages_per_block
   for page in victim * pages_per_block..(victim + 1) * pages_per_block {
     tag = @store.live_tag(page) else continue
-    to = @allocate(tag.address, tag.written_at)
+    to = @allocate(tag.address, tag.written_at, @revised_life(tag))
     @store.relocate(to)
     @copies += 1
   }

@@ -52,6 +52,8 @@ pub fn Groups.adapt(edit self) {
   for edit count in @histogram { count -= count.ceil_div(decay) }
 }
 
+pub fn Groups.bytes(self) -> Int { 8 * (@boundaries.size + @histogram.size) }
+
 // Ends each group once it has its share of the pages that the groups before it left. A bucket is
 // never split, so pages with one life stay together, and don't use up the other groups.
 fn place_boundaries(edit boundaries: [Life], histogram: [Size; lasting_bucket + 1]) {

@@ -10,6 +10,10 @@ pub data Options {
   pages_per_block: Count = 64,
   // In bytes. With 0, the drive stores no data and only counts, which suits a long trace.
   page_size: Size = 4096,
+  // The number of lifetime groups, each with an open block. With 1, it's a single-stream drive.
+  groups: Count = 6,
+  // The most address ranges that the predictor tells apart. Each takes two bytes.
+  ranges: Count = 1024,
 }
 
 pub type OptionsError = flash_too_large | capacity_above(Size)
@@ -23,12 +27,12 @@ OptionsError is Shown {
   }
 }
 
-// The largest capacity that can always be written to. It leaves one block's worth of pages for
-// cleaning to copy into, and one open block, whose dead pages can't be reclaimed yet.
+// The largest capacity that can always be written to. For each group, it leaves one block's worth
+// of pages for cleaning to copy into, and one open block, whose dead pages can't be reclaimed yet.
 pub fn Options.max_capacity(self) -> Size fails OptionsError {
   pages = i128(@blocks) * @pages_per_block
   if pages > max_pages or pages * @page_size > 1 << 56 { fail :flash_too_large }
-  max(@blocks - 2, 0) * @pages_per_block
+  max(@blocks - 2 * @groups, 0) * @pages_per_block
 }
 
 internal fn Options.validate(self) fails OptionsError {

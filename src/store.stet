@@ -27,6 +27,8 @@ pub fn Store.read(self, address: Size) -> [u8]? { @flash.read(try @page_of(addre
 
 // Makes `contents` the data of the address in the destination's tag.
 pub fn Store.write(edit self, to: Destination, contents: [u8]) {
+  require contents.size == @flash.page_size
+
   @flash.program(to.page, to.tag, contents)
   @pages[to.tag.address] = u32(to.page)
 }

@@ -1,7 +1,7 @@
 import flashstreams { Counts, Drive, Options }
 import random
 
-const tiny = Options { blocks: 4, capacity: 4, pages_per_block: 2, page_size: 2 }
+const tiny = Options { blocks: 4, capacity: 4, pages_per_block: 2, page_size: 2, groups: 1 }
 
 test "a page reads back, and one that was never written is absent" {
   var drive = Drive.new(tiny)
@@ -36,14 +36,16 @@ test "cleaning copies only the pages that are live" {
 type Few = Int where 1 <= it <= 6
 
 // A drive with no more spare room than it must have.
-data Shape { data_blocks: Few, pages_per_block: Few }
+data Shape { data_blocks: Few, pages_per_block: Few, groups: Few, ranges: Few }
 
 fn Shape.options(self) -> Options {
   Options {
-    blocks: @data_blocks + 2,
+    blocks: @data_blocks + 2 * @groups,
     capacity: @data_blocks * @pages_per_block,
     pages_per_block: @pages_per_block,
     page_size: 2,
+    groups: @groups,
+    ranges: @ranges,
   }
 }
 
@@ -52,7 +54,7 @@ test "a full drive accepts every write, and reads like a plain list" (shape: Sha
   var drive = Drive.new(options), rng = random.new(seed)
   var plain: List<u16?> = List.filled(options.capacity, none)
   var first_busy = 0, busy_count = 1
-  for step in 0..400 {
+  for step in 0..600 {
     // The busy addresses keep changing, so the past is a poor guide.
     if rng.chance(0.03) {
       (first_busy, busy_count) = (rng.below(options.capacity), rng.between(1, options.capacity))

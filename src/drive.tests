@@ -1,0 +1,43 @@
+import random
+
+// Where an address's data is, which callers can't see.
+data Place { page: Size, tag: Tag }
+
+fn Drive.places(self) -> List<Place> {
+  List.filled_by(@options.capacity, address => {
+    page = @store.page_of(address) else panic("the drive is full")
+    Place { page, tag: @store.flash.tag(page) }
+  })
+}
+
+test "each page that moves is counted, and goes up a group if it's overdue" (seed: u32) {
+  options = Options { blocks: 14, capacity: 24, pages_per_block: 4, page_size: 0, groups: 4 }
+  var drive = Drive.new(options), rng = random.new(seed)
+  for address in 0..24 { drive.write(address, []) }
+  for _ in 0..200 {
+    (before, copies_before) = (drive.places(), drive.copies)
+    written = min(rng.below(24), rng.below(24))
+    drive.write(written, [])
+
+    var moved = 0
+    for address, place in drive.places() {
+      // No block mixes groups.
+      expect place.tag.group == drive.store.flash.tag(place.page.round_down(4)).group
+      if address == written or place == before[address] { continue }
+
+      moved += 1
+      (old_tag, tag) = (before[address].tag, place.tag)
+      expect tag.written_at == old_tag.written_at
+      expect tag.group == drive.boundaries().count(boundary => boundary <= tag.predicted_life)
+      if drive.host_writes > old_tag.written_at + old_tag.predicted_life {
+        expect tag.group >= min(old_tag.group + 1, 3)
+        expect tag.written_at + tag.predicted_life > drive.host_writes
+      } else {
+        expect tag.predicted_life == old_tag.predicted_life
+      }
+    }
+
+    // The page that was just written may have been copied too.
+    expect moved <= drive.copies - copies_before <= moved + 1
+  }
+}

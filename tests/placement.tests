@@ -1,0 +1,78 @@
+import flashstreams { Drive, Options, Tag, lasting }
+import random
+
+const small = Options {
+  blocks: 16,
+  capacity: 32,
+  pages_per_block: 4,
+  page_size: 0,
+  groups: 4,
+  ranges: 4,
+}
+
+fn filled_drive() -> Drive {
+  var drive = Drive.new(small)
+  for address in 0..small.capacity { drive.write(address, []) }
+  drive
+}
+
+fn tags_of(drive: Drive) -> List<Tag> {
+  List.filled_by(small.capacity, address => drive.tag(address) else panic("the drive is full"))
+}
+
+// Low addresses are the busiest.
+fn skewed_address(edit rng: random.Rng) -> Int {
+  limit = rng.between(1, small.capacity)
+  rng.below(limit)
+}
+
+test "a loop's life is its length" {
+  var drive = Drive.new(small)
+  for step in 0..200 { drive.write(step % 7, []) }
+  expect drive.predicted_life(0) == 7 and drive.predicted_life(8) == lasting
+}
+
+test "an address that's off the drive has no prediction or tag" {
+  drive = Drive.new(small)
+  expect drive.predicted_life(32) fails :no_such_address(32)
+  expect drive.tag(-1) fails :no_such_address(-1)
+  expect drive.tag(0) is none
+}
+
+test "a write is placed by the prediction that stood before it arrived" (seed: u32) {
+  var drive = filled_drive(), rng = random.new(seed)
+  for _ in 0..300 {
+    address = skewed_address(edit rng)
+    life = drive.predicted_life(address)
+    group = drive.boundaries().count(boundary => boundary <= life)
+    before = drive.counts()
+    drive.write(address, [])
+
+    tag = drive.tag(address) else panic("it was just written")
+    expect tag.predicted_life == life and tag.written_at == before.host_writes
+
+    // The same call may move the boundaries, and then clean the block that this page filled.
+    did_copy = drive.counts().copies > before.copies
+    expect tag.group == group or (did_copy and tag.group == drive.group_for(life))
+  }
+}
+
+test "a lasting record among sensor pages climbs to the longest-lived group" {
+  var drive = filled_drive(), rng = random.new(1)
+  for _ in 0..300 { drive.write(rng.between(1, 7), []) }
+  drive.write(0, [])
+  var visited: List<Int> = [tags_of(drive)[0].group]
+  for _ in 0..2000 {
+    drive.write(max(skewed_address(edit rng), 1), [])
+    visited.push_unique(tags_of(drive)[0].group)
+  }
+
+  expect visited.size > 1 and visited.is_sorted() and visited.last() == 3
+}
+
+test "the predictor's memory is the same on a larger drive, and after writes" {
+  capacity = each(1024, 65_536)
+  var drive = Drive.new(Options { blocks: 1100, capacity, page_size: 0 })
+  for step in 0..500 { drive.write(step % 100, []) }
+  expect drive.predictor_bytes() == 3056
+}
