@@ -3,6 +3,7 @@
 
 pub module
 
+import ./src/comparison
 import ./src/drive
 import ./src/flash
 import ./src/life
@@ -27,3 +28,7 @@ pub type Tag = flash.Tag
 
 // The work that a drive has done.
 pub type Counts = report.Counts
+
+// A drive beside a single-stream twin, and what the same writes cost on each.
+pub type Comparison = comparison.Comparison
+pub type Report = report.Report
