@@ -1,0 +1,52 @@
+// Checks that grouping does its job, and costs little where it can't help.
+
+import flashstreams { Comparison, Options, Report }
+import random
+import /demo/truck { Truck }
+
+const options = Options {
+  blocks: 400,
+  capacity: 5400,
+  pages_per_block: 16,
+  page_size: 0,
+  ranges: 256,
+}
+
+fn filled() -> Comparison {
+  var comparison = Comparison.new(options)
+  for address in 0..options.capacity { comparison.write(address, []) }
+  comparison
+}
+
+// The grouped drive's copies between two reports, as a percentage of the single-stream drive's.
+fn percent_copied(before: Report, after: Report) -> Int {
+  grouped = after.grouped.copies - before.grouped.copies
+  100 * grouped / (after.single_stream.copies - before.single_stream.copies)
+}
+
+test "the truck's copying falls by three quarters, even after its data moves" {
+  var comparison = filled(), truck = Truck.new(options.capacity, 1)
+
+  // With the second offset, the sensor loops land on what were lasting records, and the reverse.
+  for offset in [0, options.capacity / 2] {
+    before = comparison.report()
+    for _ in 0..60_000 {
+      comparison.write((truck.next_address() + offset) % options.capacity, [])
+    }
+
+    expect percent_copied(before, comparison.report()) < 25
+
+    // The lidar loop has 54 pages and 45% of the writes, so its pages live for about 120.
+    drive = comparison.drive
+    (lidar, route) = (drive.predicted_life(offset + 25), drive.predicted_life(offset + 600))
+    expect 108 <= lidar <= 132
+    expect drive.group_for(lidar) < drive.group_for(route)
+  }
+}
+
+test "writes with no pattern cost only a little more" {
+  var comparison = filled(), rng = random.new(1)
+  before = comparison.report()
+  for _ in 0..30_000 { comparison.write(rng.below(options.capacity), []) }
+  expect percent_copied(before, comparison.report()) < 120
+}
