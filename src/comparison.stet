@@ -7,15 +7,18 @@ import ./report { Report }
 pub type Comparison {
   // The drive that was asked for, which holds the data.
   pub readonly drive: Drive,
-  // It has the same blocks and cleans by the same rule, but has one group and stores no data.
   single_stream: Drive,
+}
+  claim @single_stream.options == single_stream_options(@drive.options)
+  claim @single_stream.counts().host_writes == @drive.counts().host_writes
+
+// The twin has the same blocks and cleans by the same rule, but has one group and stores no data.
+fn single_stream_options(options: Options) -> Options {
+  Options { ..options, page_size: 0, groups: 1, ranges: 1 }
 }
 
 pub fn Comparison.new(options: Options) -> Comparison fails OptionsError {
-  Comparison {
-    drive: Drive.new(options),
-    single_stream: Drive.new(Options { ..options, page_size: 0, groups: 1, ranges: 1 }),
-  }
+  Comparison { drive: Drive.new(options), single_stream: Drive.new(single_stream_options(options)) }
 }
 
 // Writes one page to both drives. A write that fails changes neither.
@@ -25,5 +28,10 @@ pub fn Comparison.write(edit self, address: Int, contents: [u8]) fails AccessErr
 }
 
 pub fn Comparison.report(self) -> Report {
+  claim result.grouped.host_writes == result.single_stream.host_writes
+  claim every counts in [result.grouped, result.single_stream] {
+    counts.flash_writes == counts.host_writes + counts.copies
+  }
+
   Report { grouped: @drive.counts(), single_stream: @single_stream.counts() }
 }

@@ -35,9 +35,14 @@ pub type Drive {
   host_writes: Size = 0,
   copies: Size = 0,
 }
+  claim @store.flash.writes == @host_writes + @copies
 
 // Makes an empty drive, with flash of its own.
 pub fn Drive.new(options: Options) -> Drive fails OptionsError {
+  claim if succeeds {
+    result.options == options and result.counts().flash_writes == 0
+  }
+
   options.validate()
   flash = Flash.new(options.blocks, options.pages_per_block, options.page_size)
   Drive {
@@ -56,6 +61,9 @@ pub fn Drive.read(self, address: Int) -> [u8]? fails AccessError {
 
 // Writes one page, and cleans at most one block. A write that fails changes nothing.
 pub fn Drive.write(edit self, address: Int, contents: [u8]) fails AccessError {
+  claim succeeds == (0 <= address < @options.capacity and contents.size == @options.page_size)
+  claim if fails { identical(self, old self) } else { @host_writes == old @host_writes + 1 }
+
   checked = @checked_address(address)
   if contents.size != @options.page_size { fail :wrong_page_size(contents.size) }
 
@@ -85,6 +93,12 @@ pub fn Drive.predicted_life(self, address: Int) -> Life fails AccessError {
 // The group that a predicted life selects now. Group 0 is the shortest-lived.
 pub fn Drive.group_for(self, life: Life) -> Size { @groups.group_for(life) }
 
+pub proof fn longer_life_never_selects_shorter_group(drive: Drive, shorter: Life, longer: Life) {
+  require shorter <= longer
+
+  claim drive.group_for(shorter) <= drive.group_for(longer)
+}
+
 // The shortest life of each group but the first, in order.
 pub fn Drive.boundaries(self) -> [Life] { @groups.boundaries }
 
@@ -97,6 +111,9 @@ pub fn Drive.tag(self, address: Int) -> Tag? fails AccessError {
 pub fn Drive.predictor_bytes(self) -> Int { @predictor.bytes() + @groups.bytes() }
 
 pub fn Drive.counts(self) -> Counts {
+  claim result.flash_writes == result.host_writes + result.copies
+  claim result.flash_writes == @store.flash.writes and result.host_writes == @host_writes
+
   Counts {
     host_writes: @host_writes,
     copies: @copies,
