@@ -43,6 +43,10 @@ pub fn Drive.new(options: Options) -> Drive fails OptionsError {
     result.options == options and result.counts().flash_writes == 0
   }
 
+  claim if succeeds {
+    every address: Int { result.data_at(address) is none }
+  }
+
   options.validate()
   flash = Flash.new(options.blocks, options.pages_per_block, options.page_size)
   Drive {
@@ -54,8 +58,14 @@ pub fn Drive.new(options: Options) -> Drive fails OptionsError {
   }
 }
 
+// What `read` returns, for use in claims.
+pub spec fn Drive.data_at(self, address: Int) -> [u8]? { @store.data_at(address) }
+
 // Returns what was last written to an address, or none if nothing has been.
 pub fn Drive.read(self, address: Int) -> [u8]? fails AccessError {
+  claim succeeds == (0 <= address < @options.capacity)
+  claim if succeeds { result == @data_at(address) }
+
   @store.read(@checked_address(address))
 }
 
@@ -63,6 +73,10 @@ pub fn Drive.read(self, address: Int) -> [u8]? fails AccessError {
 pub fn Drive.write(edit self, address: Int, contents: [u8]) fails AccessError {
   claim succeeds == (0 <= address < @options.capacity and contents.size == @options.page_size)
   claim if fails { identical(self, old self) } else { @host_writes == old @host_writes + 1 }
+  claim if succeeds { @data_at(address) == contents }
+  claim every other: Int {
+    other == address or @data_at(other) == (old self).data_at(other)
+  }
 
   checked = @checked_address(address)
   if contents.size != @options.page_size { fail :wrong_page_size(contents.size) }
@@ -152,9 +166,15 @@ fn Drive.revised_life(self, tag: Tag) -> Life {
 
 // Copies the live pages out of one full block, and erases it.
 fn Drive.clean(edit self) {
+  claim every address: Int { @data_at(address) == (old self).data_at(address) }
+
   victim = @blocks.victim(@host_writes) else panic("the spare blocks leave a dead page to reclaim")
   pages_per_block = @store.flash.pages_per_block
   for page in victim * pages_per_block..(victim + 1) * pages_per_block {
+    invariant every address: Int { @data_at(address) == (old self).data_at(address) }
+    invariant @store.is_unused(victim * pages_per_block, page)
+    invariant every done in victim * pages_per_block..page { @store.flash.is_programmed(done) }
+
     tag = @store.live_tag(page) else continue
     to = @allocate(tag.address, tag.written_at, @revised_life(tag))
     @store.relocate(to)

@@ -29,6 +29,7 @@ pub type Flash {
   pub readonly writes: Size = 0,
   pub readonly erases: Size = 0,
 }
+  claim @bytes.size == @tags.size * @page_size
 
 pub fn Flash.new(blocks: Count, pages_per_block: Count, page_size: Size) -> Flash {
   pages = blocks * pages_per_block
@@ -40,10 +41,16 @@ pub fn Flash.new(blocks: Count, pages_per_block: Count, page_size: Size) -> Flas
   }
 }
 
+pub fn Flash.is_programmed(self, page: Int) -> Bool {
+  0 <= page < @tags.size and @tags[page] is not none
+}
+
 pub fn Flash.tag(self, page: Size) -> Tag { @tags[page] else panic("an erased page has no tag") }
 
 pub fn Flash.read(self, page: Size) -> [u8] {
-  require page < @tags.size, @tags[page] is not none
+  require @is_programmed(page)
+
+  claim result == @bytes_of(page)
 
   @bytes[page * @page_size..(page + 1) * @page_size]
 }
@@ -51,13 +58,23 @@ pub fn Flash.read(self, page: Size) -> [u8] {
 pub fn Flash.program(edit self, page: Size, tag: Tag, contents: [u8]) {
   require contents.size == @page_size
 
+  claim @bytes_of(page) == contents
+  claim every other in 0..@tags.size {
+    other == page or @bytes_of(other) == (old self).bytes_of(other)
+  }
+
   @program_tag(page, tag)
   @bytes[page * @page_size..(page + 1) * @page_size].copy_from(contents)
 }
 
 // Programs a page with another page's data and a new tag, as NAND's copy-back command does.
 pub fn Flash.copy_back(edit self, from: Size, to: Size, tag: Tag) {
-  require from < @tags.size, @tags[from] is not none
+  require @is_programmed(from)
+
+  claim @bytes_of(to) == (old self).bytes_of(from)
+  claim every other in 0..@tags.size {
+    other == to or @bytes_of(other) == (old self).bytes_of(other)
+  }
 
   @program_tag(to, tag)
   @bytes.copy_items(from * @page_size, to * @page_size, @page_size)
@@ -75,6 +92,14 @@ fn Flash.program_tag(edit self, page: Size, tag: Tag) {
 
 // The bytes are left as they are, since nothing can read a page that has no tag.
 pub fn Flash.erase(edit self, block: Size) {
+  claim every page in 0..@tags.size { @bytes_of(page) == (old self).bytes_of(page) }
+
   @tags[block * @pages_per_block..(block + 1) * @pages_per_block].fill(none)
   @erases += 1
+}
+
+// What a page's cells hold, whether or not it can be read.
+pub spec fn Flash.bytes_of(self, page: Int) -> [u8] {
+  (start, end) = (page * @page_size, (page + 1) * @page_size)
+  if 0 <= start and end <= @bytes.size { @bytes[start..end] } else { [] }
 }

@@ -10,11 +10,20 @@ pub type Store {
   // The page that holds each address's latest data.
   pages: List<u32>,
 }
+  claim @flash.tags.size <= max_pages
+  claim every address, page in @pages {
+    page == no_page
+      or (page < @flash.tags.size and @flash.tags[page] is some(tag) and tag.address == address)
+  }
 
 // Where a page is to be programmed, and what its spare area will say.
 pub data Destination { page: Size, tag: Tag }
 
 pub fn Store.new(take flash: Flash, capacity: Size) -> Store {
+  require flash.tags.size <= max_pages
+
+  claim every address: Int { result.data_at(address) is none }
+
   Store { flash, pages: List.filled(capacity, no_page) }
 }
 
@@ -23,28 +32,53 @@ pub fn Store.page_of(self, address: Size) -> Size? {
   if page == no_page { none } else { Int(page) }
 }
 
-pub fn Store.read(self, address: Size) -> [u8]? { @flash.read(try @page_of(address)) }
+pub fn Store.read(self, address: Size) -> [u8]? {
+  claim result == @data_at(address)
+
+  @flash.read(try @page_of(address))
+}
 
 // Makes `contents` the data of the address in the destination's tag.
 pub fn Store.write(edit self, to: Destination, contents: [u8]) {
   require contents.size == @flash.page_size
 
+  claim @data_at(to.tag.address) == contents
+  claim every other: Int {
+    other == to.tag.address or @data_at(other) == (old self).data_at(other)
+  }
+
   @flash.program(to.page, to.tag, contents)
   @pages[to.tag.address] = u32(to.page)
 }
 
-// Returns a page's tag, unless the page is erased or a newer one has replaced it.
+// Returns a programmed page's tag, unless a newer page has replaced it.
 pub fn Store.live_tag(self, page: Size) -> Tag? {
-  tag = try @flash.tags[page]
+  tag = @flash.tag(page)
   if @pages[tag.address] == page { tag } else { none }
 }
 
 // Moves the data of the address in the destination's tag.
 pub fn Store.relocate(edit self, to: Destination) {
+  claim every address: Int { @data_at(address) == (old self).data_at(address) }
+
   from = @page_of(to.tag.address) else panic("only an address that was written is relocated")
   @flash.copy_back(from, to.page, to.tag)
   @pages[to.tag.address] = u32(to.page)
 }
 
-// The block's live pages have to be relocated first.
-pub fn Store.erase(edit self, block: Size) { @flash.erase(block) }
+pub fn Store.erase(edit self, block: Size) {
+  proved require @is_unused(block * @flash.pages_per_block, (block + 1) * @flash.pages_per_block)
+
+  claim every address: Int { @data_at(address) == (old self).data_at(address) }
+
+  @flash.erase(block)
+}
+
+pub spec fn Store.data_at(self, address: Int) -> [u8]? {
+  if @pages.get(address) is some(page) and page != no_page { @flash.bytes_of(page) } else { none }
+}
+
+// Whether no address has its data in the pages from `start` up to `end`.
+pub spec fn Store.is_unused(self, start: Int, end: Int) -> Bool {
+  every page in @pages { page == no_page or not start <= page < end }
+}
