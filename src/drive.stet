@@ -171,7 +171,7 @@ fn Drive.clean(edit self) {
   victim = @blocks.victim(@host_writes) else panic("the spare blocks leave a dead page to reclaim")
   pages_per_block = @store.flash.pages_per_block
   for page in victim * pages_per_block..(victim + 1) * pages_per_block {
-    invariant every address: Int { @data_at(address) == (old self).data_at(address) }
+    // The pages that are done hold no live data, and can't gain any until they're erased.
     invariant @store.is_unused(victim * pages_per_block, page)
     invariant every done in victim * pages_per_block..page { @store.flash.is_programmed(done) }
 

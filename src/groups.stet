@@ -62,13 +62,14 @@ fn place_boundaries(edit boundaries: [Life], histogram: [Size; lasting_bucket + 
   boundaries.fill(lasting)
   var group = 0, in_group = 0, left: Int = histogram.sum()
   for bucket in 0..lasting_bucket {
+    // Each new boundary is at least as high as those before it, so they stay in order.
     invariant boundaries.is_sorted()
     invariant every at, boundary in boundaries {
       if at < group { boundary <= life_at(bucket * levels_per_bucket) } else { boundary == lasting }
     }
 
     prove life_at(bucket * levels_per_bucket) <= life_at((bucket + 1) * levels_per_bucket) by {
-      cases bucket
+      cases bucket  // Trying each bucket is quicker than reasoning about the shifts.
     }
 
     if group == boundaries.size { return }
