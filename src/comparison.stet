@@ -23,11 +23,23 @@ pub fn Comparison.new(options: Options) -> Comparison fails OptionsError {
 
 // Writes one page to both drives. A write that fails changes neither.
 pub fn Comparison.write(edit self, address: Int, contents: [u8]) fails AccessError {
+  claim succeeds
+    == (0 <= address < @drive.options.capacity and contents.size == @drive.options.page_size)
+  claim if fails { identical(self, old self) } else { @drive.data_at(address) == contents }
+  claim if succeeds {
+    @drive.counts().host_writes == (old @drive).counts().host_writes + 1
+  }
+
+  claim every other: Int {
+    other == address or @drive.data_at(other) == (old @drive).data_at(other)
+  }
+
   @drive.write(address, contents)
   @single_stream.write(address, [])
 }
 
 pub fn Comparison.report(self) -> Report {
+  claim result.grouped == @drive.counts() and result.single_stream == @single_stream.counts()
   claim result.grouped.host_writes == result.single_stream.host_writes
   claim every counts in [result.grouped, result.single_stream] {
     counts.flash_writes == counts.host_writes + counts.copies
