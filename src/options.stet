@@ -22,7 +22,7 @@ OptionsError is Shown {
   fn text(self) -> Text {
     match self {
       :flash_too_large => "the flash must have fewer than 2^32 pages, and at most 2^56 bytes"
-      :capacity_above(limit) => "a capacity above {limit} pages leaves too little room for cleaning"
+      :capacity_above(limit) => "capacity is limited to {limit}, as each group needs 2 spare blocks"
     }
   }
 }

@@ -50,8 +50,8 @@ fn Report.verdict(self) -> Text {
   if saved == 0 { return "Grouping made no difference to copying." }
 
   verb = if saved > 0 { "saved" } else { "added" }
-  change =
-    "Grouping {verb} {saved.abs().with_commas()} {if saved.abs() == 1 { "copy" } else { "copies" }}"
+  noun = if saved.abs() == 1 { "copy" } else { "copies" }
+  change = "Grouping {verb} {saved.abs().with_commas()} {noun}"
   if @single_stream.copies == 0 { return "{change}." }
 
   percent = 100.0 * F64(saved.abs()) / F64(@single_stream.copies)
