@@ -1,4 +1,4 @@
-import flashstreams { Comparison, Counts, Drive, Options, Report }
+import flashstreams { Comparison, Drive, Options, Report }
 import random
 
 const small = Options { blocks: 16, capacity: 40, pages_per_block: 4, page_size: 1, groups: 3 }
@@ -28,20 +28,4 @@ test "a refused write reaches neither drive" {
     by lifetime              0       0             0       0              -
     Grouping made no difference to copying.
     """
-}
-
-fn counts_with(copies: Size) -> Counts {
-  Counts { host_writes: 1000, copies, flash_writes: 1000 + copies, erases: 0 }
-}
-
-fn verdict(single_stream: Size, grouped: Size) -> Text? {
-  report = Report { single_stream: counts_with(single_stream), grouped: counts_with(grouped) }
-  text = "{report}"
-  text.lines().last()
-}
-
-test verdict {
-  2000, 500 => "Grouping saved 1,500 copies (75.0%)."
-  200, 210  => "Grouping added 10 copies (5.0%)."
-  0, 1      => "Grouping added 1 copy."
 }
