@@ -36,6 +36,8 @@ pub type Drive {
   copies: Size = 0,
 }
   claim @store.flash.writes == @host_writes + @copies
+  claim @predictor.bytes() <= 2 * @options.ranges
+  claim @groups.boundaries.size == @options.groups - 1
 
 // Makes an empty drive, with flash of its own.
 pub fn Drive.new(options: Options) -> Drive fails OptionsError {
@@ -122,7 +124,12 @@ pub fn Drive.tag(self, address: Int) -> Tag? fails AccessError {
 }
 
 // The size of the tables that predict lives and choose groups.
-pub fn Drive.predictor_bytes(self) -> Int { @predictor.bytes() + @groups.bytes() }
+pub fn Drive.predictor_bytes(self) -> Int {
+  // The limit is the same on a drive of any size, after any number of writes.
+  claim result <= 2 * @options.ranges + 8 * @options.groups + 960
+
+  @predictor.bytes() + @groups.bytes()
+}
 
 pub fn Drive.counts(self) -> Counts {
   claim result.flash_writes == result.host_writes + result.copies

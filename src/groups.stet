@@ -44,10 +44,16 @@ pub fn Groups.extended_life(self, group: Size, age: Size) -> Life {
 }
 
 // Counts a page that has been written or copied with this prediction.
-pub fn Groups.record(edit self, life: Life) { @histogram[level_of(life) / levels_per_bucket] += 1 }
+pub fn Groups.record(edit self, life: Life) {
+  claim never allocates
+
+  @histogram[level_of(life) / levels_per_bucket] += 1
+}
 
 // Moves the boundaries to suit the recent predictions.
 pub fn Groups.adapt(edit self) {
+  claim never allocates
+
   place_boundaries(edit @boundaries, @histogram)
   for edit count in @histogram { count -= count.ceil_div(decay) }
 }

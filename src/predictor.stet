@@ -3,6 +3,7 @@
 // An estimate is a moving average on the logarithmic scale. So one page that lived a million times
 // longer than its neighbors nudges their estimate, where it would swamp a plain average.
 
+import cost
 import ./flash { Count }
 import ./life { Level, Life, lasting, lasting_level, level_of, life_at }
 
@@ -18,6 +19,9 @@ pub type Predictor { range_size: Count, estimates: List<Estimate> }
 pub fn Predictor.new(capacity: Count, ranges: Count) -> Predictor {
   claim result.bytes() <= 2 * ranges
 
+  // `bytes` can't leave out a table that grows with the drive. The slack is for the allocator.
+  claim cost.memory() <= 4 * ranges + 64
+
   range_size = capacity.ceil_div(ranges)
   Predictor { range_size, estimates: List.filled(capacity.ceil_div(range_size), lasting_level) }
 }
@@ -27,6 +31,7 @@ pub fn Predictor.predict(self, address: Size) -> Life { life_at(@estimates[addre
 // Learns from a page that has just been overwritten.
 pub fn Predictor.learn(edit self, address: Size, lived: Life) {
   claim @bytes() == (old self).bytes()
+  claim never allocates
 
   edit estimate = @estimates[address / @range_size]
   estimate = u16(blend(estimate, level_of(lived)))

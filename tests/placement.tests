@@ -71,8 +71,8 @@ test "a lasting record among sensor pages climbs to the longest-lived group" {
 }
 
 test "the predictor's memory is the same on a larger drive, and after writes" {
-  capacity = each(1024, 65_536)
-  var drive = Drive.new(Options { blocks: 1100, capacity, page_size: 0 })
+  (blocks, capacity) = each((1100, 1024), (1100, 65_536), (17_000, 1_048_576))
+  var drive = Drive.new(Options { blocks, capacity, page_size: 0 })
   for step in 0..500 { drive.write(step % 100, []) }
   expect drive.predictor_bytes() == 3056
 }
