@@ -5,8 +5,8 @@ data Place { page: Size, tag: Tag }
 
 fn Drive.places(self) -> List<Place> {
   List.filled_by(@options.capacity, address => {
-    page = @store.page_of(address) else panic("the drive is full")
-    Place { page, tag: @store.flash.tag(page) }
+    page = @streams.store.page_of(address) else panic("the drive is full")
+    Place { page, tag: @streams.store.flash.tag(page) }
   })
 }
 
@@ -22,7 +22,7 @@ test "each page that moves is counted, and goes up a group if it's overdue" (see
     var moved = 0
     for address, place in drive.places() {
       // No block mixes groups.
-      expect place.tag.group == drive.store.flash.tag(place.page.round_down(4)).group
+      expect place.tag.group == drive.streams.store.flash.tag(place.page.round_down(4)).group
       if address == written or place == before[address] { continue }
 
       moved += 1

@@ -3,7 +3,7 @@
 // The boundaries follow a histogram of recent predictions, so that each group gets a similar share
 // of the pages being written. Copies count too, which draws groups toward the lives that cost most.
 
-import ./flash { Count }
+import ./flash { Count, Tag }
 import ./life { Life, lasting, lasting_level, level_of, levels_per_doubling, life_at }
 
 const levels_per_bucket = levels_per_doubling / 2
@@ -31,9 +31,28 @@ pub fn Groups.group_for(self, life: Life) -> Size {
   @boundaries.find_where(boundary => life < boundary) else @boundaries.size
 }
 
+// Tags a page that's about to be written or copied, with the group that its prediction selects.
+pub fn Groups.assign(edit self, address: u32, written_at: Size, predicted_life: Life) -> Tag {
+  claim result.group == @group_for(result.predicted_life)
+
+  @record(predicted_life)
+  Tag { address, group: u32(@group_for(predicted_life)), written_at, predicted_life }
+}
+
+// The prediction for a page that's about to be copied.
+pub fn Groups.revised_life(self, tag: Tag, now: Size) -> Life {
+  claim result >= tag.predicted_life
+  claim if now > tag.written_at + tag.predicted_life {
+    @group_for(result) > tag.group or @group_for(result) == @boundaries.size
+  }
+
+  age = now - tag.written_at
+  if age > tag.predicted_life { @extended_life(tag.group, age) } else { tag.predicted_life }
+}
+
 // Returns a new prediction for a page in `group` that has outlived its old one. It's expected to
 // live as long again, and at least long enough for the next group, or to stay in the last one.
-pub fn Groups.extended_life(self, group: Size, age: Size) -> Life {
+fn Groups.extended_life(self, group: Size, age: Size) -> Life {
   require age >= 1
 
   claim result > age
@@ -44,7 +63,7 @@ pub fn Groups.extended_life(self, group: Size, age: Size) -> Life {
 }
 
 // Counts a page that has been written or copied with this prediction.
-pub fn Groups.record(edit self, life: Life) {
+fn Groups.record(edit self, life: Life) {
   claim never allocates
 
   @histogram[level_of(life) / levels_per_bucket] += 1

@@ -32,6 +32,8 @@ pub fn Store.page_of(self, address: Size) -> Size? {
   if page == no_page { none } else { Int(page) }
 }
 
+pub fn Store.tag_of(self, address: Size) -> Tag? { @flash.tag(try @page_of(address)) }
+
 pub fn Store.read(self, address: Size) -> [u8]? {
   claim result == @data_at(address)
 
