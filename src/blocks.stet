@@ -1,25 +1,23 @@
 // Tracks each block as it goes from free to open to full, and chooses which one to clean.
 //
-// Full blocks are kept in doubly linked queues, one for each count of dead pages. A block joins the
-// back of a queue whenever it changes, so each queue's front is the block that has been still the
-// longest. Choosing a victim compares only those fronts, however large the drive is.
+// Full blocks are kept in queues, one for each count of dead pages. A block joins the back of a
+// queue whenever it changes, so each queue's front is the block that has been still the longest.
+// Choosing a victim compares only those fronts, however large the drive is.
 
 import ./flash { Count }
+import ./queues { Queues }
 
 type Block {
   used_pages: u32 = 0,
   dead_pages: u32 = 0,
   // When the block filled, or last lost a page since then.
   changed_at: Size = 0,
-  previous: Size,
-  next: Size,
 }
 
 pub type Blocks {
   pages_per_block: Count,
-  count: Count,
-  // The real blocks, followed by a sentinel for each queue, which closes that queue's ring.
-  nodes: List<Block>,
+  states: List<Block>,
+  full: Queues,
   // The block that was erased first is reused first, which spreads wear.
   free: Deque<Size>,
   // The block that each group is filling.
@@ -27,14 +25,20 @@ pub type Blocks {
   // The pages that can still be programmed, in free and open blocks.
   pub readonly room: Size,
 }
+  claim every state in @states { state.dead_pages <= state.used_pages <= @pages_per_block }
+  claim @full.items == @states.size and @full.count == @pages_per_block + 1
+  claim every block, state in @states {
+    @full.queue_of(block)
+      == if state.used_pages == @pages_per_block { Int(state.dead_pages) } else { none }
+  }
 
 pub fn Blocks.new(count: Count, pages_per_block: Count, groups: Count) -> Blocks {
   var free = Deque<Size>()
   for block in 0..count { free.push_back(block) }
   Blocks {
     pages_per_block,
-    count,
-    nodes: List.filled_by(count + pages_per_block + 1, at => Block { previous: at, next: at }),
+    states: List.filled(count, Block {}),
+    full: Queues.new(count, pages_per_block + 1),
     free,
     open: List.filled(groups, none),
     room: count * pages_per_block,
@@ -47,12 +51,15 @@ pub fn Blocks.allocate(edit self, group: Size, now: Size) -> Size {
     @free.pop_front() else panic("the reserve leaves a block free")
   }
 
-  page = block * @pages_per_block + @nodes[block].used_pages
-  @nodes[block].used_pages += 1
+  edit state = @states[block]
+  if state.used_pages == @pages_per_block { panic("a free or open block isn't full") }
+  page = block * @pages_per_block + state.used_pages
+  state.used_pages += 1
   @room -= 1
-  if @is_full(block) {
+  if state.used_pages == @pages_per_block {
     @open[group] = none
-    @enqueue(block, now)
+    state.changed_at = now
+    @full.push_back(state.dead_pages, block)
   } else {
     @open[group] = block
   }
@@ -63,10 +70,13 @@ pub fn Blocks.allocate(edit self, group: Size, now: Size) -> Size {
 // Records that a page's address has been overwritten.
 pub fn Blocks.mark_dead(edit self, page: Size, now: Size) {
   block = page / @pages_per_block
-  @nodes[block].dead_pages += 1
-  if @is_full(block) {
-    @unlink(block)
-    @enqueue(block, now)
+  edit state = @states[block]
+  if state.dead_pages == state.used_pages { panic("only a live page can die") }
+  state.dead_pages += 1
+  if state.used_pages == @pages_per_block {
+    state.changed_at = now
+    @full.remove(block)
+    @full.push_back(state.dead_pages, block)
   }
 }
 
@@ -77,12 +87,22 @@ pub fn Blocks.mark_dead(edit self, page: Size, now: Size) {
 // fall at a rate of 1 / (dead² × time between deaths), so the victim is the block with the highest
 // dead² × time since its last change, which has the least to gain from waiting.
 pub fn Blocks.victim(self, now: Size) -> Size? {
-  if @front(@pages_per_block) is some(block) { return block }
+  claim if result is some(block) { block < @states.size and @is_reclaimable(block) }
+  claim every block in 0..@states.size {
+    if @is_reclaimable(block) { result is not none }
+  }
 
-  var best: Size? = none, best_score = i128(0)
+  if @full.front(@pages_per_block) is some(block) { return block }
+
+  var best: Size? = none, best_score = i128.min_value()
   for dead_pages in 1..@pages_per_block {
-    block = @front(dead_pages) else continue
-    score = i128(dead_pages) * dead_pages * (now - @nodes[block].changed_at + 1)
+    invariant best is not none or best_score == i128.min_value()
+    invariant every block, state in @states {
+      if @is_reclaimable(block) and state.dead_pages < dead_pages { best is not none }
+    }
+
+    block = @full.front(dead_pages) else continue
+    score = i128(dead_pages) * dead_pages * (now - @states[block].changed_at + 1)
     if score >= best_score { (best, best_score) = (block, score) }
   }
 
@@ -91,32 +111,17 @@ pub fn Blocks.victim(self, now: Size) -> Size? {
 
 // Frees a full block, once it has been erased.
 pub fn Blocks.release(edit self, block: Size) {
-  require block < @count, @is_full(block)
+  require block < @states.size, @states[block].used_pages == @pages_per_block
 
-  @unlink(block)
-  @nodes[block] = Block { previous: block, next: block }
+  @full.remove(block)
+  @states[block] = Block {}
   @free.push_back(block)
   @room += @pages_per_block
 }
 
-fn Blocks.is_full(self, block: Size) -> Bool { @nodes[block].used_pages == @pages_per_block }
-
-fn Blocks.front(self, dead_pages: Size) -> Size? {
-  sentinel = @count + dead_pages
-  block = @nodes[sentinel].next
-  if block == sentinel { none } else { block }
-}
-
-fn Blocks.enqueue(edit self, block: Size, now: Size) {
-  sentinel = @count + @nodes[block].dead_pages
-  last = @nodes[sentinel].previous
-  @nodes[block] = Block { ..@nodes[block], changed_at: now, previous: last, next: sentinel }
-  @nodes[last].next = block
-  @nodes[sentinel].previous = block
-}
-
-fn Blocks.unlink(edit self, block: Size) {
-  Block { previous, next, .. } = @nodes[block]
-  @nodes[previous].next = next
-  @nodes[next].previous = previous
+// Whether a block is full, and cleaning it would gain a page.
+pub spec fn Blocks.is_reclaimable(self, block: Int) -> Bool {
+  @states.get(block) is some(state)
+    and state.used_pages == @pages_per_block
+    and state.dead_pages > 0
 }

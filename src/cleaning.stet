@@ -14,6 +14,8 @@ pub fn clean(edit streams: Streams, edit groups: Groups, now: Size) -> Size {
   pages_per_block = streams.store.flash.pages_per_block
   var copies: Size = 0
   for page in victim * pages_per_block..(victim + 1) * pages_per_block {
+    invariant streams.store.flash.writes == old streams.store.flash.writes + copies
+
     // The pages that are done hold no live data, and can't gain any until they're erased.
     invariant streams.store.is_unused(victim * pages_per_block, page)
     invariant every done in victim * pages_per_block..page {
