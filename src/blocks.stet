@@ -4,10 +4,10 @@
 // queue whenever it changes, so each queue's front is the block that has been still the longest.
 // Choosing a victim compares only those fronts, however large the drive is.
 
-import ./flash { Count }
+import ./flash { Count, max_pages }
 import ./queues { Queues }
 
-type Block {
+pub data Block {
   used_pages: u32 = 0,
   dead_pages: u32 = 0,
   // When the block filled, or last lost a page since then.
@@ -15,44 +15,89 @@ type Block {
 }
 
 pub type Blocks {
-  pages_per_block: Count,
-  states: List<Block>,
+  pub readonly pages_per_block: Count,
+  pub readonly states: List<Block>,
   full: Queues,
   // The block that was erased first is reused first, which spreads wear.
   free: Deque<Size>,
   // The block that each group is filling.
-  open: List<Size?>,
+  pub readonly open: List<Size?>,
   // The pages that can still be programmed, in free and open blocks.
   pub readonly room: Size,
+  // The group that last opened each block.
+  pub readonly owners: ProofOnly<List<Size>>,
 }
+  claim @states.size * @pages_per_block <= max_pages and 1 <= @open.size <= max_pages
   claim every state in @states { state.dead_pages <= state.used_pages <= @pages_per_block }
+  claim @room + @states.sum(state => Int(state.used_pages)) == @states.size * @pages_per_block
+  // Each full block is in the queue for its dead pages.
   claim @full.items == @states.size and @full.count == @pages_per_block + 1
   claim every block, state in @states {
     @full.queue_of(block)
       == if state.used_pages == @pages_per_block { Int(state.dead_pages) } else { none }
   }
+  // Each unused block is in `free`, once.
+  claim every block in @free.items() { block < @states.size and @states[block].used_pages == 0 }
+  claim @free.items().all_distinct(block => block)
+  claim @free.size == @states.count(state => state.used_pages == 0)
+  // Each partly used block is open for its owner.
+  claim @owners.size == @states.size
+  claim every group, open in @open {
+    if open is some(block) {
+      block < @states.size
+        and 0 < @states[block].used_pages < @pages_per_block
+        and @owners[block] == group
+    }
+  }
+  claim @open.count(open => open is not none)
+    == @states.count(state => 0 < state.used_pages < @pages_per_block)
 
 pub fn Blocks.new(count: Count, pages_per_block: Count, groups: Count) -> Blocks {
-  var free = Deque<Size>()
-  for block in 0..count { free.push_back(block) }
+  require count * pages_per_block <= max_pages
+
+  claim result.pages_per_block == pages_per_block and result.open.size == groups
+  claim result.states.size == count and every state in result.states { state == Block {} }
+  claim result.room == count * pages_per_block and result.live_pages() == 0
+
   Blocks {
     pages_per_block,
     states: List.filled(count, Block {}),
     full: Queues.new(count, pages_per_block + 1),
-    free,
+    free: Deque.of(List.filled_by(count, block => Size(block))),
     open: List.filled(groups, none),
     room: count * pages_per_block,
+    owners: proof_only(List.filled(count, Size(0))),
   }
 }
 
 // Returns the next page of a group's open block, and opens a free block if the group has none.
 pub fn Blocks.allocate(edit self, group: Size, now: Size) -> Size {
+  // The other groups' open blocks can't hold this much room, so the rest is this group's, or free.
+  require group < @open.size, @room > (@open.size - 1) * @pages_per_block
+
+  spec chosen = result / old @pages_per_block
+
+  claim never panics
+  claim chosen < @states.size
+    and result == chosen * @pages_per_block + (old @states)[chosen].used_pages
+  claim @room == old @room - 1 and @live_pages() == (old self).live_pages() + 1
+  claim every block, state in @states {
+    state.used_pages == (old @states)[block].used_pages + Int(block == chosen)
+      and state.dead_pages == (old @states)[block].dead_pages
+  }
+
+  claim @owners[chosen] == group
+  claim every block, state in old @states {
+    state.used_pages == 0 or @owners[block] == (old @owners)[block]
+  }
+
+  proof if @open[group] is none { a_block_is_free(self, group) }
   block = @open[group] else {
     @free.pop_front() else panic("the reserve leaves a block free")
   }
 
+  @owners = proof_only(@owners.with_item_at(block, group))
   edit state = @states[block]
-  if state.used_pages == @pages_per_block { panic("a free or open block isn't full") }
   page = block * @pages_per_block + state.used_pages
   state.used_pages += 1
   @room -= 1
@@ -69,9 +114,18 @@ pub fn Blocks.allocate(edit self, group: Size, now: Size) -> Size {
 
 // Records that a page's address has been overwritten.
 pub fn Blocks.mark_dead(edit self, page: Size, now: Size) {
+  require @states.get(page / @pages_per_block) is some(held) and held.dead_pages < held.used_pages
+
+  claim never panics
+  claim @live_pages() == (old self).live_pages() - 1
+  claim every block, state in @states {
+    state.used_pages == (old @states)[block].used_pages
+      and state.dead_pages
+        == (old @states)[block].dead_pages + Int(block == page / @pages_per_block)
+  }
+
   block = page / @pages_per_block
   edit state = @states[block]
-  if state.dead_pages == state.used_pages { panic("only a live page can die") }
   state.dead_pages += 1
   if state.used_pages == @pages_per_block {
     state.changed_at = now
@@ -87,6 +141,7 @@ pub fn Blocks.mark_dead(edit self, page: Size, now: Size) {
 // fall at a rate of 1 / (dead² × time between deaths), so the victim is the block with the highest
 // dead² × time since its last change, which has the least to gain from waiting.
 pub fn Blocks.victim(self, now: Size) -> Size? {
+  claim never panics
   claim if result is some(block) { block < @states.size and @is_reclaimable(block) }
   claim every block in 0..@states.size {
     if @is_reclaimable(block) { result is not none }
@@ -113,6 +168,11 @@ pub fn Blocks.victim(self, now: Size) -> Size? {
 pub fn Blocks.release(edit self, block: Size) {
   require block < @states.size, @states[block].used_pages == @pages_per_block
 
+  claim never panics
+  claim @states == (old @states).with_item_at(block, Block {})
+  claim @room == old @room + @pages_per_block
+  claim @live_pages() == (old self).live_pages() - (old @states)[block].live_pages()
+
   @full.remove(block)
   @states[block] = Block {}
   @free.push_back(block)
@@ -124,4 +184,57 @@ pub spec fn Blocks.is_reclaimable(self, block: Int) -> Bool {
   @states.get(block) is some(state)
     and state.used_pages == @pages_per_block
     and state.dead_pages > 0
+}
+
+pub spec fn Block.live_pages(self) -> Int { @used_pages - @dead_pages }
+
+pub spec fn Blocks.live_pages(self) -> Int { @states.sum(state => state.live_pages()) }
+
+// Once more pages are dead than the open blocks could hold, one of them is in a full block.
+pub proof fn a_block_is_reclaimable(blocks: Blocks) {
+  require blocks.room + blocks.live_pages()
+    <= (blocks.states.size - blocks.open.size) * blocks.pages_per_block
+
+  claim any block in 0..blocks.states.size { blocks.is_reclaimable(block) }
+
+  if every block in 0..blocks.states.size { not blocks.is_reclaimable(block) } {
+    dead_pages_are_in_open_blocks(blocks.states, blocks.pages_per_block)
+  }
+}
+
+proof fn a_block_is_free(blocks: Blocks, group: Size) {
+  require group < blocks.open.size, blocks.open[group] is none
+  require blocks.room > (blocks.open.size - 1) * blocks.pages_per_block
+
+  claim blocks.free.size > 0
+
+  prove blocks.open.count(open => open is not none) < blocks.open.size
+
+  room_is_in_free_and_open_blocks(blocks.states, blocks.pages_per_block)
+}
+
+proof fn room_is_in_free_and_open_blocks(states: [Block], pages_per_block: Count) {
+  spec free = states.count(state => state.used_pages == 0)
+  spec open = states.count(state => 0 < state.used_pages < pages_per_block)
+
+  claim states.sum(state => Int(state.used_pages)) >= (states.size - free - open) * pages_per_block
+
+  if states.size > 0 {
+    room_is_in_free_and_open_blocks(states[..states.size - 1], pages_per_block)
+  }
+}
+
+proof fn dead_pages_are_in_open_blocks(states: [Block], pages_per_block: Count) {
+  require every state in states {
+    state.dead_pages == 0 or state.dead_pages <= state.used_pages < pages_per_block
+  }
+
+  spec open = states.count(state => 0 < state.used_pages < pages_per_block)
+
+  claim states.sum(state => Int(state.used_pages)) - states.sum(state => state.live_pages())
+    <= open * (pages_per_block - 1)
+
+  if states.size > 0 {
+    dead_pages_are_in_open_blocks(states[..states.size - 1], pages_per_block)
+  }
 }
