@@ -70,10 +70,14 @@ pub fn Blocks.new(count: Count, pages_per_block: Count, groups: Count) -> Blocks
   }
 }
 
+// The other groups' open blocks can't hold this much room, so the rest is this group's, or is free.
+pub fn Blocks.can_allocate(self, group: Size) -> Bool {
+  group < @open.size and @room > i128(@open.size - 1) * @pages_per_block
+}
+
 // Returns the next page of a group's open block, and opens a free block if the group has none.
 pub fn Blocks.allocate(edit self, group: Size, now: Size) -> Size {
-  // The other groups' open blocks can't hold this much room, so the rest is this group's, or free.
-  require group < @open.size, @room > (@open.size - 1) * @pages_per_block
+  require @can_allocate(group)
 
   spec chosen = result / old @pages_per_block
 
@@ -184,6 +188,10 @@ pub spec fn Blocks.is_reclaimable(self, block: Int) -> Bool {
   @states.get(block) is some(state)
     and state.used_pages == @pages_per_block
     and state.dead_pages > 0
+}
+
+pub spec fn Blocks.is_allocated(self, page: Int) -> Bool {
+  @states.get(page / @pages_per_block) is some(state) and page % @pages_per_block < state.used_pages
 }
 
 pub spec fn Block.live_pages(self) -> Int { @used_pages - @dead_pages }

@@ -1,6 +1,7 @@
 // Simulated NAND flash. As on a real chip, a block's pages are programmed in order, and can't be
 // programmed again until the whole block is erased. Breaking one of those rules is a panic.
 
+import ./counter { count_one }
 import ./life { Life }
 
 // Page numbers are stored in 32 bits, with one value kept to mean "no page".
@@ -57,7 +58,10 @@ pub fn Flash.read(self, page: Size) -> [u8] {
 
 pub fn Flash.program(edit self, page: Size, tag: Tag, contents: [u8]) {
   require contents.size == @page_size
+  proved require @can_program(page)
 
+  claim never panics except [count_one]
+  claim @tags == (old @tags).with_item_at(page, tag) and @writes == old @writes + 1
   claim @bytes_of(page) == contents
   claim every other in 0..@tags.size {
     other == page or @bytes_of(other) == (old self).bytes_of(other)
@@ -70,7 +74,10 @@ pub fn Flash.program(edit self, page: Size, tag: Tag, contents: [u8]) {
 // Programs a page with another page's data and a new tag, as NAND's copy-back command does.
 pub fn Flash.copy_back(edit self, from: Size, to: Size, tag: Tag) {
   require @is_programmed(from)
+  proved require @can_program(to)
 
+  claim never panics except [count_one]
+  claim @tags == (old @tags).with_item_at(to, tag) and @writes == old @writes + 1
   claim @bytes_of(to) == (old self).bytes_of(from)
   claim every other in 0..@tags.size {
     other == to or @bytes_of(other) == (old self).bytes_of(other)
@@ -87,15 +94,25 @@ fn Flash.program_tag(edit self, page: Size, tag: Tag) {
   }
 
   @tags[page] = tag
-  @writes += 1
+  count_one(edit @writes)
 }
 
 // The bytes are left as they are, since nothing can read a page that has no tag.
 pub fn Flash.erase(edit self, block: Size) {
+  proved require (block + 1) * @pages_per_block <= @tags.size
+
+  claim never panics except [count_one]
   claim every page in 0..@tags.size { @bytes_of(page) == (old self).bytes_of(page) }
 
   @tags[block * @pages_per_block..(block + 1) * @pages_per_block].fill(none)
-  @erases += 1
+  count_one(edit @erases)
+}
+
+// Whether a page is erased, and is the next in its block.
+pub spec fn Flash.can_program(self, page: Size) -> Bool {
+  page < @tags.size
+    and @tags[page] is none
+    and (page % @pages_per_block == 0 or @tags[page - 1] is not none)
 }
 
 // What a page's cells hold, whether or not it can be read.

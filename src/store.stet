@@ -1,6 +1,7 @@
 // Maps the host's addresses to pages of flash. This is the only module that changes the flash. It's
 // told where to put each page, and knows nothing of why, so a bad choice can't cost any data.
 
+import ./counter { count_one }
 import ./flash { Flash, Tag, max_pages }
 
 const no_page: u32 = max_pages
@@ -8,7 +9,7 @@ const no_page: u32 = max_pages
 pub type Store {
   pub readonly flash: Flash,
   // The page that holds each address's latest data.
-  pages: List<u32>,
+  pub readonly pages: List<u32>,
 }
   claim @flash.tags.size <= max_pages
   claim every address, page in @pages {
@@ -43,7 +44,9 @@ pub fn Store.read(self, address: Size) -> [u8]? {
 // Makes `contents` the data of the address in the destination's tag.
 pub fn Store.write(edit self, to: Destination, contents: [u8]) {
   require contents.size == @flash.page_size
+  proved require @flash.can_program(to.page), to.tag.address < @pages.size
 
+  claim never panics except [count_one]
   claim @data_at(to.tag.address) == contents
   claim every other: Int {
     other == to.tag.address or @data_at(other) == (old self).data_at(other)
@@ -61,6 +64,9 @@ pub fn Store.live_tag(self, page: Size) -> Tag? {
 
 // Moves the data of the address in the destination's tag.
 pub fn Store.relocate(edit self, to: Destination) {
+  proved require @flash.can_program(to.page), @page_at(to.tag.address) is not none
+
+  claim never panics except [count_one]
   claim every address: Int { @data_at(address) == (old self).data_at(address) }
 
   from = @page_of(to.tag.address) else panic("only an address that was written is relocated")
@@ -69,8 +75,10 @@ pub fn Store.relocate(edit self, to: Destination) {
 }
 
 pub fn Store.erase(edit self, block: Size) {
+  proved require (block + 1) * @flash.pages_per_block <= @flash.tags.size
   proved require @is_unused(block * @flash.pages_per_block, (block + 1) * @flash.pages_per_block)
 
+  claim never panics except [count_one]
   claim every address: Int { @data_at(address) == (old self).data_at(address) }
 
   @flash.erase(block)
@@ -83,4 +91,20 @@ pub spec fn Store.data_at(self, address: Int) -> [u8]? {
 // Whether no address has its data in the pages from `start` up to `end`.
 pub spec fn Store.is_unused(self, start: Int, end: Int) -> Bool {
   every page in @pages { page == no_page or not start <= page < end }
+}
+
+pub spec fn Store.page_at(self, address: Int) -> Int? {
+  if @pages.get(address) is some(page) and page != no_page { Int(page) } else { none }
+}
+
+pub spec fn Store.tag_at(self, address: Int) -> Tag? {
+  if @page_at(address) is some(page) and page < @flash.tags.size { @flash.tags[page] } else { none }
+}
+
+// The number of addresses that have been written.
+pub spec fn Store.addresses_used(self) -> Int { @pages.count(page => page != no_page) }
+
+// The number of addresses whose data is in a block.
+pub spec fn Store.addresses_in(self, block: Int) -> Int {
+  @pages.count(page => page != no_page and Int(page) / @flash.pages_per_block == block)
 }
