@@ -1,6 +1,6 @@
 // The drive, which places the host's writes on the flash, and cleans blocks to make room for more.
 
-import ./cleaning { clean }
+import ./cleaning { clean, is_regrouped }
 import ./flash { Tag }
 import ./groups { Groups }
 import ./life { Life }
@@ -77,6 +77,23 @@ pub fn Drive.write(edit self, address: Int, contents: [u8]) fails AccessError {
     other == address or @data_at(other) == (old self).data_at(other)
   }
 
+  // The page is placed by the prediction that stood before it arrived. The same call may move the
+  // boundaries, and then copy it.
+  claim if succeeds {
+    @tag_at(address) is some(tag)
+      and tag.written_at == old @host_writes
+      and tag.predicted_life == (old self).predicted_life(address)
+      and (tag.group == (old self).group_for(tag.predicted_life)
+        or (@copies > old @copies and tag.group == @group_for(tag.predicted_life)))
+  }
+
+  // Any other page that moves goes to the group that suits it now.
+  claim every other: Int {
+    other == address
+      or @streams.store.is_unmoved(old @streams.store, other)
+      or is_regrouped((old self).tag_at(other), @tag_at(other), @boundaries(), @host_writes)
+  }
+
   checked = @checked_address(address)
   if contents.size != @options.page_size { fail :wrong_page_size(contents.size) }
 
@@ -116,8 +133,14 @@ pub proof fn longer_life_never_selects_shorter_group(drive: Drive, shorter: Life
 // The shortest life of each group but the first, in order.
 pub fn Drive.boundaries(self) -> [Life] { @groups.boundaries }
 
+// What `tag` returns, for use in claims.
+pub spec fn Drive.tag_at(self, address: Int) -> Tag? { @streams.store.tag_at(address) }
+
 // Says how an address's data was last placed, or returns none if it was never written.
 pub fn Drive.tag(self, address: Int) -> Tag? fails AccessError {
+  claim succeeds == (0 <= address < @options.capacity)
+  claim if succeeds { result == @tag_at(address) }
+
   @streams.store.tag_of(@checked_address(address))
 }
 

@@ -24,9 +24,15 @@ pub type Groups {
 // Until the first call of `adapt`, only the pages that are expected to last are set apart.
 pub fn Groups.new(count: Count) -> Groups { Groups { boundaries: List.filled(count - 1, lasting) } }
 
+// The group that a life selects, for use in claims.
+pub spec fn group_among(boundaries: [Life], life: Life) -> Int {
+  boundaries.count(boundary => boundary <= life)
+}
+
 pub fn Groups.group_for(self, life: Life) -> Size {
   claim result <= @boundaries.size
   claim every at, boundary in @boundaries { (at < result) == (boundary <= life) }
+  claim result == group_among(@boundaries, life)
 
   @boundaries.find_where(boundary => life < boundary) else @boundaries.size
 }

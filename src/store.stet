@@ -33,7 +33,11 @@ pub fn Store.page_of(self, address: Size) -> Size? {
   if page == no_page { none } else { Int(page) }
 }
 
-pub fn Store.tag_of(self, address: Size) -> Tag? { @flash.tag(try @page_of(address)) }
+pub fn Store.tag_of(self, address: Size) -> Tag? {
+  claim result == @tag_at(address)
+
+  @flash.tag(try @page_of(address))
+}
 
 pub fn Store.read(self, address: Size) -> [u8]? {
   claim result == @data_at(address)
@@ -99,6 +103,11 @@ pub spec fn Store.page_at(self, address: Int) -> Int? {
 
 pub spec fn Store.tag_at(self, address: Int) -> Tag? {
   if @page_at(address) is some(page) and page < @flash.tags.size { @flash.tags[page] } else { none }
+}
+
+// Whether an address has the same page and tag as it had before.
+pub spec fn Store.is_unmoved(self, before: Store, address: Int) -> Bool {
+  @page_at(address) == before.page_at(address) and @tag_at(address) == before.tag_at(address)
 }
 
 // The number of addresses that have been written.

@@ -43,6 +43,12 @@ pub fn Streams.write(edit self, tag: Tag, contents: [u8]) {
   claim never panics except [count_one]
   claim @blocks.room == old @blocks.room - 1 and @store.flash.writes == old @store.flash.writes + 1
   claim @unmarked_pages() == (old self).unmarked_pages()
+  claim @store.data_at(tag.address) == contents and @store.tag_at(tag.address) == tag
+  claim every other: Int {
+    other == tag.address or @store.data_at(other) == (old @store).data_at(other)
+  }
+
+  claim every other: Int { other == tag.address or @store.is_unmoved(old @store, other) }
 
   page = @blocks.allocate(tag.group, tag.written_at)
   if @store.page_of(tag.address) is some(replaced) { @blocks.mark_dead(replaced, tag.written_at) }
@@ -59,7 +65,9 @@ pub fn Streams.relocate(edit self, tag: Tag, now: Size) {
   claim @unmarked_pages() == (old self).unmarked_pages() + 1
   claim every address: Int { @store.data_at(address) == (old @store).data_at(address) }
 
-  // The data goes to a page that was erased, and nothing else moves.
+  claim every other: Int { other == tag.address or @store.is_unmoved(old @store, other) }
+
+  // The data goes to a page that was erased.
   claim @store.page_at(tag.address) is some(to)
     and not (old @store).flash.is_programmed(to)
     and @store.flash.tags == (old @store.flash.tags).with_item_at(to, tag)
@@ -80,6 +88,7 @@ pub fn Streams.erase(edit self, block: Size) {
   claim never panics except [count_one]
   claim @blocks.room == old @blocks.room + @blocks.pages_per_block
   claim @unmarked_pages() == (old self).unmarked_pages() - (old @blocks.states)[block].live_pages()
+  claim every address: Int { @store.is_unmoved(old @store, address) }
 
   @store.erase(block)
   @blocks.release(block)
@@ -91,7 +100,7 @@ pub proof fn no_block_mixes_groups(streams: Streams, page: Size, other: Size) {
   require flash.is_programmed(page), flash.is_programmed(other)
   require page / flash.pages_per_block == other / flash.pages_per_block
 
-  claim flash.tag(page).group == flash.tag(other).group
+  claim flash.tags[page]?.group == flash.tags[other]?.group
 }
 
 fn Streams.can_append(self, tag: Tag) -> Bool {
