@@ -27,7 +27,7 @@ pub type Blocks {
   // The group that last opened each block.
   pub readonly owners: ProofOnly<List<Size>>,
 }
-  claim @states.size * @pages_per_block <= max_pages and 1 <= @open.size <= max_pages
+  claim @states.size * @pages_per_block <= max_pages and 1 <= @open.size <= @states.size
   claim every state in @states { state.dead_pages <= state.used_pages <= @pages_per_block }
   claim @room + @states.sum(state => Int(state.used_pages)) == @states.size * @pages_per_block
   // Each full block is in the queue for its dead pages.
@@ -53,7 +53,7 @@ pub type Blocks {
     == @states.count(state => 0 < state.used_pages < @pages_per_block)
 
 pub fn Blocks.new(count: Count, pages_per_block: Count, groups: Count) -> Blocks {
-  require count * pages_per_block <= max_pages
+  require count * pages_per_block <= max_pages, groups <= count
 
   claim result.pages_per_block == pages_per_block and result.open.size == groups
   claim result.states.size == count and every state in result.states { state == Block {} }
@@ -68,6 +68,14 @@ pub fn Blocks.new(count: Count, pages_per_block: Count, groups: Count) -> Blocks
     room: count * pages_per_block,
     owners: proof_only(List.filled(count, Size(0))),
   }
+}
+
+// The room that's kept for cleaning. It's enough for a victim's live pages, even if every other
+// group has just opened a block.
+pub fn Blocks.reserve(self) -> Int {
+  claim never panics
+
+  @open.size * @pages_per_block
 }
 
 // The other groups' open blocks can't hold this much room, so the rest is this group's, or is free.

@@ -1,73 +1,61 @@
 // Makes room, by moving a block's live pages to the groups that suit them now, and erasing it.
 
-import ./flash { Tag }
+import ./blocks { a_block_is_reclaimable }
+import ./counter { count_one }
 import ./groups { Groups, group_among }
 import ./life { Life }
+import ./store { Store }
 import ./streams { Streams }
-
-// Whether a page that was tagged `before` is rightly tagged `after`, once it's copied at time
-// `now`.
-pub spec fn is_regrouped(before: Tag?, after: Tag?, boundaries: [Life], now: Int) -> Bool {
-  original = before else return false
-  copied = after else return false
-  age = now - original.written_at
-  is_prediction_right = if age > original.predicted_life {
-    copied.predicted_life > age
-      and (copied.group > original.group or copied.group == boundaries.size)
-  } else {
-    copied.predicted_life == original.predicted_life
-  }
-
-  is_prediction_right
-    and copied.written_at == original.written_at
-    and copied.group == group_among(boundaries, copied.predicted_life)
-}
 
 // Cleans one full block, and returns the number of pages that it copied.
 pub fn clean(edit streams: Streams, edit groups: Groups, now: Size) -> Size {
-  spec before = old streams.store
+  spec before = old streams
+  spec reserve = before.blocks.reserve()
 
-  claim streams.store.flash.writes == old streams.store.flash.writes + result
+  proved require groups.boundaries.size + 1 == streams.blocks.open.size
+  proved require streams.blocks.room == reserve
+  proved require streams.blocks.live_pages() + 2 * reserve <= streams.store.flash.tags.size
+
+  claim never panics except [count_one]
+  claim result < streams.blocks.pages_per_block and streams.blocks.room > reserve
+  claim streams.unmarked_pages() <= before.unmarked_pages()
+  claim streams.store.flash.writes == before.store.flash.writes + result
   claim every address: Int {
-    streams.store.data_at(address) == (old streams).store.data_at(address)
+    streams.store.data_at(address) == before.store.data_at(address)
   }
 
   claim every address: Int {
-    streams.store.is_unmoved(before, address)
-      or (result > 0
-        and is_regrouped(
-          before.tag_at(address),
-          streams.store.tag_at(address),
-          groups.boundaries,
-          now,
-        ))
+    streams.store.is_unmoved(before.store, address)
+      or (result > 0 and is_regrouped(address, before.store, streams.store, groups.boundaries, now))
   }
 
+  proof a_block_is_reclaimable(streams.blocks)
   victim = streams.blocks.victim(now) else panic("the spare blocks leave a dead page to reclaim")
   pages_per_block = streams.store.flash.pages_per_block
+  (start, end) = (victim * pages_per_block, (victim + 1) * pages_per_block)
   var copies: Size = 0
-  for page in victim * pages_per_block..(victim + 1) * pages_per_block {
-    invariant streams.store.flash.writes == old streams.store.flash.writes + copies
+  for page in start..end {
+    invariant streams.store.flash.writes == before.store.flash.writes + copies
+    invariant streams.blocks.room == reserve - copies
+    invariant streams.unmarked_pages() == before.unmarked_pages() + copies
 
-    // The pages that are done hold no live data, and can't gain any until they're erased.
-    invariant streams.store.is_unused(victim * pages_per_block, page)
-    invariant every done in victim * pages_per_block..(victim + 1) * pages_per_block {
-      streams.store.flash.is_programmed(done)
-    }
+    // Each copy takes an address out of the victim, which had less than a block of them.
+    invariant streams.store.addresses_in(victim) == before.store.addresses_in(victim) - copies
 
+    // The victim stays full, so no copy can land in it.
+    invariant streams.blocks.states[victim].used_pages == pages_per_block
+    invariant streams.blocks.states[victim].dead_pages == before.blocks.states[victim].dead_pages
+    invariant every held in start..end { streams.store.flash.is_programmed(held) }
+
+    // The data of the pages that are done has left the victim, and nothing else has moved.
+    invariant streams.store.is_unused(start, page)
     invariant every address: Int {
-      if before.page_at(address) is some(from) and victim * pages_per_block <= from < page {
+      if before.store.is_within(address, start, page) {
         copies > 0
-          and is_regrouped(
-            before.tag_at(address),
-            streams.store.tag_at(address),
-            groups.boundaries,
-            now,
-          )
-          and streams.store.page_at(address) is some(to)
-          and not victim * pages_per_block <= to < (victim + 1) * pages_per_block
+          and not streams.store.is_within(address, start, end)
+          and is_regrouped(address, before.store, streams.store, groups.boundaries, now)
       } else {
-        streams.store.is_unmoved(before, address)
+        streams.store.is_unmoved(before.store, address)
       }
     }
 
@@ -78,4 +66,22 @@ pub fn clean(edit streams: Streams, edit groups: Groups, now: Size) -> Size {
 
   streams.erase(victim)
   copies
+}
+
+// Whether an address has the tag that it should, if its page was copied at time `now`.
+pub spec fn is_regrouped(
+  address: Int,
+  before: Store,
+  after: Store,
+  boundaries: [Life],
+  now: Int,
+) -> Bool {
+  original = before.tag_at(address) else return false
+  copied = after.tag_at(address) else return false
+  if copied.written_at != original.written_at { return false }
+  if copied.group != group_among(boundaries, copied.predicted_life) { return false }
+
+  age = now - original.written_at
+  if age <= original.predicted_life { return copied.predicted_life == original.predicted_life }
+  copied.predicted_life > age and (copied.group > original.group or copied.group == boundaries.size)
 }

@@ -4,5 +4,5 @@
 pub fn count_one(edit count: Size) {
   claim count == old count + 1
 
-  count = Size.of(count + 1) else panic("a count stays below 2^56")
+  count = Size.of(count + 1) else panic("a count is at most 2^56")
 }

@@ -1,6 +1,7 @@
 // The drive, which places the host's writes on the flash, and cleans blocks to make room for more.
 
 import ./cleaning { clean, is_regrouped }
+import ./counter { count_one }
 import ./flash { Tag }
 import ./groups { Groups }
 import ./life { Life }
@@ -37,9 +38,18 @@ pub type Drive {
   claim @streams.store.flash.writes == @host_writes + @copies
   claim @predictor.bytes() <= 2 * @options.ranges
   claim @groups.boundaries.size == @options.groups - 1
+  claim @streams.has_shape(@options) and @predictor.covers(@options.capacity)
+  // The next write will find room, and so will any cleaning that it causes.
+  claim @options.is_workable()
+  claim @streams.blocks.room > @streams.blocks.reserve() and @streams.unmarked_pages() <= 0
+  claim every address: Int {
+    if @streams.store.tag_at(address) is some(tag) { tag.written_at < @host_writes }
+  }
 
 // Makes an empty drive, with flash of its own.
 pub fn Drive.new(options: Options) -> Drive fails OptionsError {
+  claim never panics
+  claim succeeds == options.is_workable()
   claim if succeeds {
     result.options == options and result.counts().flash_writes == 0
   }
@@ -62,6 +72,7 @@ pub spec fn Drive.data_at(self, address: Int) -> [u8]? { @streams.store.data_at(
 
 // Returns what was last written to an address, or none if nothing has been.
 pub fn Drive.read(self, address: Int) -> [u8]? fails AccessError {
+  claim never panics
   claim succeeds == (0 <= address < @options.capacity)
   claim if succeeds { result == @data_at(address) }
 
@@ -70,6 +81,9 @@ pub fn Drive.read(self, address: Int) -> [u8]? fails AccessError {
 
 // Writes one page, and cleans at most one block. A write that fails changes nothing.
 pub fn Drive.write(edit self, address: Int, contents: [u8]) fails AccessError {
+  claim never panics except [count_one]
+  claim terminates
+  claim @copies - old @copies < @options.pages_per_block
   claim succeeds == (0 <= address < @options.capacity and contents.size == @options.page_size)
   claim if fails { identical(self, old self) } else { @host_writes == old @host_writes + 1 }
   claim if succeeds { @data_at(address) == contents }
@@ -91,7 +105,7 @@ pub fn Drive.write(edit self, address: Int, contents: [u8]) fails AccessError {
   claim every other: Int {
     other == address
       or @streams.store.is_unmoved(old @streams.store, other)
-      or is_regrouped((old self).tag_at(other), @tag_at(other), @boundaries(), @host_writes)
+      or is_regrouped(other, old @streams.store, @streams.store, @boundaries(), @host_writes)
   }
 
   checked = @checked_address(address)
@@ -109,15 +123,17 @@ pub fn Drive.write(edit self, address: Int, contents: [u8]) fails AccessError {
   period = max(@options.capacity / adaptations_per_fill, min_adaptation_period)
   if @host_writes % period == 0 { @groups.adapt() }
 
-  // A write uses one page and cleaning gains at least one, so cleaning always starts with this much
-  // room. That's enough for a victim's pages even if every other group has just opened a block.
-  if @streams.blocks.room <= @options.groups * @options.pages_per_block {
+  // A write uses one page and cleaning gains at least one, so cleaning always has the whole
+  // reserve.
+  if @streams.blocks.room <= @streams.blocks.reserve() {
     @copies += clean(edit @streams, edit @groups, @host_writes)
   }
 }
 
 // The life that the next write would be given, if it were to this address.
 pub fn Drive.predicted_life(self, address: Int) -> Life fails AccessError {
+  claim never panics
+
   @predictor.predict(@checked_address(address))
 }
 
@@ -138,6 +154,7 @@ pub spec fn Drive.tag_at(self, address: Int) -> Tag? { @streams.store.tag_at(add
 
 // Says how an address's data was last placed, or returns none if it was never written.
 pub fn Drive.tag(self, address: Int) -> Tag? fails AccessError {
+  claim never panics
   claim succeeds == (0 <= address < @options.capacity)
   claim if succeeds { result == @tag_at(address) }
 

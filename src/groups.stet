@@ -3,7 +3,8 @@
 // The boundaries follow a histogram of recent predictions, so that each group gets a similar share
 // of the pages being written. Copies count too, which draws groups toward the lives that cost most.
 
-import ./flash { Count, Tag }
+import ./counter { count_one }
+import ./flash { Count, Tag, max_pages }
 import ./life { Life, lasting, lasting_level, level_of, levels_per_doubling, life_at }
 
 const levels_per_bucket = levels_per_doubling / 2
@@ -19,7 +20,7 @@ pub type Groups {
   pub readonly boundaries: List<Life>,
   histogram: [Size; lasting_bucket + 1] = [0; lasting_bucket + 1],
 }
-  claim @boundaries.is_sorted()
+  claim @boundaries.is_sorted() and @boundaries.size < max_pages
 
 // Until the first call of `adapt`, only the pages that are expected to last are set apart.
 pub fn Groups.new(count: Count) -> Groups { Groups { boundaries: List.filled(count - 1, lasting) } }
@@ -39,6 +40,7 @@ pub fn Groups.group_for(self, life: Life) -> Size {
 
 // Tags a page that's about to be written or copied, with the group that its prediction selects.
 pub fn Groups.assign(edit self, address: u32, written_at: Size, predicted_life: Life) -> Tag {
+  claim never panics except [count_one]
   claim result.group == @group_for(result.predicted_life)
 
   @record(predicted_life)
@@ -72,11 +74,12 @@ fn Groups.extended_life(self, group: Size, age: Size) -> Life {
 fn Groups.record(edit self, life: Life) {
   claim never allocates
 
-  @histogram[level_of(life) / levels_per_bucket] += 1
+  count_one(edit @histogram[level_of(life) / levels_per_bucket])
 }
 
 // Moves the boundaries to suit the recent predictions.
 pub fn Groups.adapt(edit self) {
+  claim never panics
   claim never allocates
 
   place_boundaries(edit @boundaries, @histogram)
@@ -88,11 +91,14 @@ pub fn Groups.bytes(self) -> Int { 8 * (@boundaries.size + @histogram.size) }
 // Ends each group once it has its share of the pages that the groups before it left. A bucket is
 // never split, so pages with one life stay together, and don't use up the other groups.
 fn place_boundaries(edit boundaries: [Life], histogram: [Size; lasting_bucket + 1]) {
+  claim never panics
   claim boundaries.is_sorted()
 
   boundaries.fill(lasting)
   var group = 0, in_group = 0, left: Int = histogram.sum()
   for bucket in 0..lasting_bucket {
+    invariant left == in_group + histogram[bucket..].sum()
+
     // Each new boundary is at least as high as those before it, so they stay in order.
     invariant boundaries.is_sorted()
     invariant every at, boundary in boundaries {

@@ -35,6 +35,14 @@ pub fn Options.max_capacity(self) -> Size fails OptionsError {
   max(@blocks - 2 * @groups, 0) * @pages_per_block
 }
 
+// Whether the flash can be addressed, and has two spare blocks for each group.
+pub spec fn Options.is_workable(self) -> Bool {
+  pages = @blocks * @pages_per_block
+  pages <= max_pages
+    and pages * @page_size <= 1 << 56
+    and @capacity + 2 * @groups * @pages_per_block <= pages
+}
+
 internal fn Options.validate(self) fails OptionsError {
   limit = @max_capacity()
   if @capacity > limit { fail :capacity_above(limit) }

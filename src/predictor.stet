@@ -17,6 +17,7 @@ pub type Predictor { range_size: Count, estimates: List<Estimate> }
 // Splits the addresses into at most `ranges` equal ranges. Each is expected to last until one of
 // its pages is overwritten.
 pub fn Predictor.new(capacity: Count, ranges: Count) -> Predictor {
+  claim result.covers(capacity)
   claim result.bytes() <= 2 * ranges
 
   // `bytes` can't leave out a table that grows with the drive. The slack is for the allocator.
@@ -26,15 +27,29 @@ pub fn Predictor.new(capacity: Count, ranges: Count) -> Predictor {
   Predictor { range_size, estimates: List.filled(capacity.ceil_div(range_size), lasting_level) }
 }
 
-pub fn Predictor.predict(self, address: Size) -> Life { life_at(@estimates[address / @range_size]) }
+pub fn Predictor.predict(self, address: Size) -> Life {
+  proved require @covers(address + 1)
+
+  claim never panics
+
+  life_at(@estimates[address / @range_size])
+}
 
 // Learns from a page that has just been overwritten.
 pub fn Predictor.learn(edit self, address: Size, lived: Life) {
+  proved require @covers(address + 1)
+
+  claim never panics
   claim @bytes() == (old self).bytes()
   claim never allocates
 
   edit estimate = @estimates[address / @range_size]
   estimate = u16(blend(estimate, level_of(lived)))
+}
+
+// Whether each address below `capacity` has a range.
+pub spec fn Predictor.covers(self, capacity: Int) -> Bool {
+  capacity <= @estimates.size * @range_size
 }
 
 pub fn Predictor.bytes(self) -> Int { 2 * @estimates.size }

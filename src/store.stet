@@ -34,6 +34,9 @@ pub fn Store.page_of(self, address: Size) -> Size? {
 }
 
 pub fn Store.tag_of(self, address: Size) -> Tag? {
+  proved require address < @pages.size
+
+  claim never panics
   claim result == @tag_at(address)
 
   @flash.tag(try @page_of(address))
@@ -62,6 +65,12 @@ pub fn Store.write(edit self, to: Destination, contents: [u8]) {
 
 // Returns a programmed page's tag, unless a newer page has replaced it.
 pub fn Store.live_tag(self, page: Size) -> Tag? {
+  proved require page < @flash.tags.size
+    and @flash.tags[page] is some(spare)
+    and spare.address < @pages.size
+
+  claim never panics
+
   tag = @flash.tag(page)
   if @pages[tag.address] == page { tag } else { none }
 }
@@ -103,6 +112,11 @@ pub spec fn Store.page_at(self, address: Int) -> Int? {
 
 pub spec fn Store.tag_at(self, address: Int) -> Tag? {
   if @page_at(address) is some(page) and page < @flash.tags.size { @flash.tags[page] } else { none }
+}
+
+// Whether an address has its data in the pages from `start` up to `end`.
+pub spec fn Store.is_within(self, address: Int, start: Int, end: Int) -> Bool {
+  @page_at(address) is some(page) and start <= page < end
 }
 
 // Whether an address has the same page and tag as it had before.

@@ -38,7 +38,7 @@ pub fn Streams.new(options: Options) -> Streams {
 // Makes `contents` the data of the tag's address. The page that it replaces is then dead.
 pub fn Streams.write(edit self, tag: Tag, contents: [u8]) {
   require contents.size == @store.flash.page_size
-  require @can_append(tag)
+  proved require @can_append(tag)
 
   claim never panics except [count_one]
   claim @blocks.room == old @blocks.room - 1 and @store.flash.writes == old @store.flash.writes + 1
@@ -58,7 +58,7 @@ pub fn Streams.write(edit self, tag: Tag, contents: [u8]) {
 // Moves the data of the tag's address. Its old page isn't marked dead, since that would requeue a
 // block that's about to be erased.
 pub fn Streams.relocate(edit self, tag: Tag, now: Size) {
-  require @can_append(tag), @store.page_of(tag.address) is not none
+  proved require @can_append(tag), @store.page_at(tag.address) is not none
 
   claim never panics except [count_one]
   claim @blocks.room == old @blocks.room - 1 and @store.flash.writes == old @store.flash.writes + 1
@@ -103,7 +103,7 @@ pub proof fn no_block_mixes_groups(streams: Streams, page: Size, other: Size) {
   claim flash.tags[page]?.group == flash.tags[other]?.group
 }
 
-fn Streams.can_append(self, tag: Tag) -> Bool {
+pub spec fn Streams.can_append(self, tag: Tag) -> Bool {
   tag.address < @store.pages.size and @blocks.can_allocate(tag.group)
 }
 
