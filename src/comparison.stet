@@ -1,5 +1,6 @@
 // Runs a drive beside a single-stream twin, to measure what grouping saves.
 
+import ./counter { count_one }
 import ./drive { AccessError, Drive }
 import ./options { Options, OptionsError }
 import ./report { Report }
@@ -9,20 +10,35 @@ pub type Comparison {
   pub readonly drive: Drive,
   single_stream: Drive,
 }
-  claim @single_stream.options == single_stream_options(@drive.options)
+  // The twin has one group, on as much flash and for as many addresses.
+  claim @single_stream.options.groups == 1
+  claim @single_stream.options.blocks == @drive.options.blocks
+  claim @single_stream.options.pages_per_block == @drive.options.pages_per_block
+  claim @single_stream.options.capacity == @drive.options.capacity
+  // It stores no data, and has no use for predictions.
+  claim @single_stream.options.page_size == 0 and @single_stream.options.ranges == 1
+  // It has had the same writes, to the same addresses and in the same order.
   claim @single_stream.counts().host_writes == @drive.counts().host_writes
-
-// The twin has the same blocks and cleans by the same rule, but has one group and stores no data.
-fn single_stream_options(options: Options) -> Options {
-  Options { ..options, page_size: 0, groups: 1, ranges: 1 }
-}
+  claim every address: Int {
+    @single_stream.tag_at(address)?.written_at == @drive.tag_at(address)?.written_at
+  }
 
 pub fn Comparison.new(options: Options) -> Comparison fails OptionsError {
-  Comparison { drive: Drive.new(options), single_stream: Drive.new(single_stream_options(options)) }
+  claim never panics
+  claim succeeds == options.is_workable()
+  claim if succeeds { result.drive.options == options }
+  claim if succeeds {
+    result.drive.counts().flash_writes == 0 and result.single_stream.counts().flash_writes == 0
+  }
+
+  twin_options = Options { ..options, page_size: 0, groups: 1, ranges: 1 }
+  Comparison { drive: Drive.new(options), single_stream: Drive.new(twin_options) }
 }
 
 // Writes one page to both drives. A write that fails changes neither.
 pub fn Comparison.write(edit self, address: Int, contents: [u8]) fails AccessError {
+  claim never panics except [count_one]
+  claim terminates
   claim succeeds
     == (0 <= address < @drive.options.capacity and contents.size == @drive.options.page_size)
   claim if fails { identical(self, old self) } else { @drive.data_at(address) == contents }
