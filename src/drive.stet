@@ -80,7 +80,7 @@ pub fn Drive.read(self, address: Int) -> [u8]? fails AccessError {
 }
 
 // Writes one page, and cleans at most one block. A write that fails changes nothing.
-pub fn Drive.write(edit self, address: Int, contents: [u8]) fails AccessError {
+pub fn Drive.write(edit self, address: Int, contents: [u8]) fails AccessError uses nothing {
   claim never panics except [count_one]
   claim terminates
   claim @copies - old @copies < @options.pages_per_block
@@ -99,6 +99,12 @@ pub fn Drive.write(edit self, address: Int, contents: [u8]) fails AccessError {
       and tag.predicted_life == (old self).predicted_life(address)
       and (tag.group == (old self).group_for(tag.predicted_life)
         or (@copies > old @copies and tag.group == @group_for(tag.predicted_life)))
+  }
+
+  // All that the predictor learns is how long the page that's being replaced really lived.
+  claim Predictor.learn.calls.size == Int(succeeds and (old self).tag_at(address) is not none)
+  claim before Predictor.learn(_, learned, lived) {
+    learned == address and (old self).tag_at(address)?.written_at == old @host_writes - lived
   }
 
   // Any other page that moves goes to the group that suits it now.
