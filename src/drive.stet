@@ -178,6 +178,7 @@ pub fn Drive.predictor_bytes(self) -> Int {
 pub fn Drive.counts(self) -> Counts {
   claim result.flash_writes == result.host_writes + result.copies
   claim result.flash_writes == @streams.store.flash.writes and result.host_writes == @host_writes
+  claim result.erases == @streams.store.flash.erases
 
   Counts {
     host_writes: @host_writes,

@@ -19,6 +19,9 @@ pub type Streams { pub readonly store: Store, pub readonly blocks: Blocks }
         and @blocks.owners.get(page / @blocks.pages_per_block) == Int(tag.group)
     }
   }
+  // The chip's counts are true: each write took a page, which is still in use or has been erased.
+  claim @store.flash.writes
+    == @store.flash.erases * @blocks.pages_per_block + @store.flash.tags.size - @blocks.room
   // A page that holds data isn't counted as dead.
   claim every block, state in @blocks.states { @store.addresses_in(block) <= state.live_pages() }
 
