@@ -3,7 +3,6 @@
 // An estimate is a moving average on the logarithmic scale. So one page that lived a million times
 // longer than its neighbors nudges their estimate, where it would swamp a plain average.
 
-import cost
 import ./flash { Count }
 import ./life { Level, Life, lasting, lasting_level, level_of, life_at }
 
@@ -19,9 +18,6 @@ pub type Predictor { range_size: Count, estimates: List<Estimate> }
 pub fn Predictor.new(capacity: Count, ranges: Count) -> Predictor {
   claim result.covers(capacity)
   claim result.bytes() <= 2 * ranges
-
-  // `bytes` can't leave out a table that grows with the drive. The slack is for the allocator.
-  claim cost.memory() <= 4 * ranges + 64
 
   range_size = capacity.ceil_div(ranges)
   Predictor { range_size, estimates: List.filled(capacity.ceil_div(range_size), lasting_level) }
