@@ -23,6 +23,8 @@
 
 ## Other rules that a user would notice
 - A page that's overwritten by the very next write has a life of 1. Copies don't count as time.
+- A page can be copied by the same call that wrote it. It keeps its prediction, but if that call also
+  moved the boundaries, its group may change.
 - A page has outlived its prediction once its age is greater than the prediction, and not equal.
 - A life that's exactly on a boundary belongs to the longer-lived group.
 - Two boundaries may be equal. The group between them then gets no pages, and its block stays open.

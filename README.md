@@ -88,25 +88,44 @@ Use fewer groups on such a drive.
 
 ## What's proved
 
-These hold for every call that returns.
+These hold for every drive that the options allow, after any writes.
 
+**Your data**
 - A read returns what was last written to its address. A write, and any cleaning that it causes,
   leaves every other address as it was, whatever was predicted.
 - A write fails only for a bad address or size, and then it changes nothing.
+- A write always finds room, keeps the chip's rules, and finishes after less than a block of copies.
+- Making a drive, reading and writing never panic, unless a count passes 2^56. Running out of the
+  computer's memory isn't covered.
+- A drive is refused only if its flash is too large, or lacks two spare blocks for each group.
+
+**Where pages go**
+- A write gets the prediction that stood before it arrived, and the group that this selected then. If
+  the same call goes on to copy the page, it gets the group that the prediction selects by then.
+- A write teaches the predictor only how long the page that it replaces really lived.
 - With any one set of boundaries, a longer predicted life never selects a shorter-lived group.
-- The new prediction for a page that has outlived its old one selects a longer-lived group, if there
-  is one. That the page lands in a block of that group is only tested.
+- A copied page that has outlived its prediction gets one that's greater than its age, and moves to a
+  longer-lived group, if there is one. Any other copy keeps its prediction. Either way, it goes to
+  the group that its prediction selects.
+- No block ever holds pages of two groups.
+
+**The report's counts**
 - Flash writes, as the chip counts them, equal host writes plus reported copies, on both sides of a
-  report. Each successful write counts once, and both sides have the same number.
-- The range estimates take at most `2 * ranges` bytes, and learning doesn't add to them.
+  report. Each successful write counts once.
+- Flash writes also equal the pages of the blocks that were erased, plus the pages in use now.
+- The twin has one group, and the drive's blocks, block size and capacity. It has had the same writes,
+  to the same addresses and in the same order.
 
-## What's only tested, or checked at run time
+**The predictor's memory**
+- `predictor_bytes()` is at most `2 * ranges + 8 * groups + 960`, whatever the drive's size. It counts
+  the estimates, the boundaries and the histogram, so a new table would have to be added to it.
+- Learning a life and moving the boundaries never allocate.
 
-- Cleaning always finds room. It's tested on drives with the least spare room allowed. Running out
-  would be a panic.
-- The chip's rules, such as programming only erased pages and in order, are checked on every call.
-- Predictions use only past writes. The drive is handed one write at a time, so it can't see later
-  ones, and a test checks that each is placed by the prediction that stood before it arrived.
-- The choice of block to clean is tested against a search of every block.
-- How good the predictions are, how the boundaries adapt, how much is saved and how the report prints
-  are only tested.
+## What's only tested
+
+- How the report prints, with its amplification and its percentage saved. Tests read each figure
+  back from its row and column.
+- That cleaning chooses the best block, which is tested against a search of every block. It's only
+  proved to choose a full block that has a dead page.
+- How an estimate is worked out from the lives that were seen, how the boundaries adapt, and how
+  much copying is saved.

@@ -129,8 +129,7 @@ pub fn Drive.write(edit self, address: Int, contents: [u8]) fails AccessError us
   period = max(@options.capacity / adaptations_per_fill, min_adaptation_period)
   if @host_writes % period == 0 { @groups.adapt() }
 
-  // A write uses one page and cleaning gains at least one, so cleaning always has the whole
-  // reserve.
+  // A write uses one page and cleaning gains at least one, so cleaning starts with a full reserve.
   if @streams.blocks.room <= @streams.blocks.reserve() {
     @copies += clean(edit @streams, edit @groups, @host_writes)
   }

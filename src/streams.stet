@@ -67,7 +67,6 @@ pub fn Streams.relocate(edit self, tag: Tag, now: Size) {
   claim @blocks.room == old @blocks.room - 1 and @store.flash.writes == old @store.flash.writes + 1
   claim @unmarked_pages() == (old self).unmarked_pages() + 1
   claim every address: Int { @store.data_at(address) == (old @store).data_at(address) }
-
   claim every other: Int { other == tag.address or @store.is_unmoved(old @store, other) }
 
   // The data goes to a page that was erased.
