@@ -50,3 +50,19 @@ test "writes with no pattern cost only a little more" {
   for _ in 0..30_000 { comparison.write(rng.below(options.capacity), []) }
   expect percent_copied(before, comparison.report()) < 120
 }
+
+test "a page that's rewritten in bursts is kept apart from the records between the bursts" {
+  var comparison = filled()
+  for record in 0..15_000 {
+    for _ in 0..4 { comparison.write(0, []) }
+    comparison.write(100 + record % 5300, [])
+  }
+
+  drive = comparison.drive
+  expect drive.predicted_life(0) == 1
+  expect drive.group_for(1) < drive.group_for(drive.predicted_life(3000))
+
+  // The records die in the order that they were written, so on their own they need no copying.
+  report = comparison.report()
+  expect report.grouped.copies < report.single_stream.copies / 100
+}
