@@ -12,6 +12,8 @@ const levels_per_bucket = levels_per_doubling / 2
 // The histogram's last bucket, which holds only `lasting`.
 const lasting_bucket = lasting_level / levels_per_bucket
 
+type Bucket = Int where 0 <= it <= lasting_bucket
+
 // The histogram loses an eighth of its counts each time that the boundaries move.
 const decay = 8
 
@@ -74,7 +76,7 @@ fn Groups.extended_life(self, group: Size, age: Size) -> Life {
 fn Groups.record(edit self, life: Life) {
   claim never allocates
 
-  count_one(edit @histogram[level_of(life) / levels_per_bucket])
+  count_one(edit @histogram[bucket_of(life)])
 }
 
 // Moves the boundaries to suit the recent predictions.
@@ -87,6 +89,18 @@ pub fn Groups.adapt(edit self) {
 }
 
 pub fn Groups.bytes(self) -> Int { 8 * (@boundaries.size + @histogram.size) }
+
+fn bucket_of(life: Life) -> Bucket { level_of(life) / levels_per_bucket }
+
+// The boundary that ends a group with this bucket.
+fn boundary_after(bucket: Bucket) -> Life {
+  require bucket < lasting_bucket
+
+  // So a page goes to the group that it was counted in.
+  claim every life: Life { (life < result) == (bucket_of(life) <= bucket) }
+
+  life_at((bucket + 1) * levels_per_bucket)
+}
 
 // Ends each group once it has its share of the pages that the groups before it left. A bucket is
 // never split, so pages with one life stay together, and don't use up the other groups.
@@ -113,7 +127,7 @@ fn place_boundaries(edit boundaries: [Life], histogram: [Size; lasting_bucket + 
     in_group += histogram[bucket]
     groups_left = boundaries.size + 1 - group
     if in_group > 0 and in_group >= left / groups_left {
-      boundaries[group] = life_at((bucket + 1) * levels_per_bucket)
+      boundaries[group] = boundary_after(bucket)
       (group, in_group, left) = (group + 1, 0, left - in_group)
     }
   }
