@@ -99,7 +99,8 @@ fn boundary_after(bucket: Bucket) -> Life {
   // So a page goes to the group that it was counted in.
   claim every life: Life { (life < result) == (bucket_of(life) <= bucket) }
 
-  life_at((bucket + 1) * levels_per_bucket)
+  // The first bucket ends at a life of 1.5, which `life_at` would round down into the bucket.
+  if bucket == 0 { 2 } else { life_at((bucket + 1) * levels_per_bucket) }
 }
 
 // Ends each group once it has its share of the pages that the groups before it left. A bucket is
@@ -116,11 +117,7 @@ fn place_boundaries(edit boundaries: [Life], histogram: [Size; lasting_bucket + 
     // Each new boundary is at least as high as those before it, so they stay in order.
     invariant boundaries.is_sorted()
     invariant every at, boundary in boundaries {
-      if at < group { boundary <= life_at(bucket * levels_per_bucket) } else { boundary == lasting }
-    }
-
-    prove life_at(bucket * levels_per_bucket) <= life_at((bucket + 1) * levels_per_bucket) by {
-      cases bucket  // Trying each bucket is quicker than reasoning about the shifts.
+      if at < group { bucket_of(boundary - 1) < bucket } else { boundary == lasting }
     }
 
     if group == boundaries.size { return }
