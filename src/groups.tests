@@ -17,6 +17,23 @@ test "a flood of one life takes only one group" {
   expect groups.boundaries == [128, 6144, 262_144]
 }
 
+test "a flood of a long life takes only one group too" {
+  var groups = Groups.new(4)
+  for (life, pages) in [(100, 10), (5000, 20), (200_000, 70), (lasting, 900)] {
+    groups.record_many(life, pages)
+  }
+
+  groups.adapt()
+  expect groups.boundaries == [128, 6144, 262_144]
+}
+
+test "a flood doesn't take in the shorter lives, even when groups are scarce" {
+  var groups = Groups.new(2)
+  for (life, pages) in [(100, 100), (5000, 890), (200_000, 10)] { groups.record_many(life, pages) }
+  groups.adapt()
+  expect groups.boundaries == [128]
+}
+
 test "the boundaries forget lives that are no longer seen" {
   var groups = Groups.new(2)
   groups.record_many(100, 1000)

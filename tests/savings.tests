@@ -66,3 +66,18 @@ test "a page that's rewritten in bursts is kept apart from the records between t
   report = comparison.report()
   expect report.grouped.copies < report.single_stream.copies / 100
 }
+
+test "a sensor loop with few of the writes is kept apart from a ring of records" {
+  // The drive is too full for a single stream to leave the sensor's dead pages where they are.
+  var comparison = Comparison.new(Options { ..options, capacity: 6000 })
+  for tick in 0..10_000 {
+    comparison.write(tick % 50, [])
+    for step in 0..6 { comparison.write(100 + (6 * tick + step) % 5900, []) }
+  }
+
+  drive = comparison.drive
+  expect drive.group_for(drive.predicted_life(0)) < drive.group_for(drive.predicted_life(3000))
+
+  report = comparison.report()
+  expect report.grouped.copies < report.single_stream.copies / 100
+}
