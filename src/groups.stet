@@ -84,11 +84,23 @@ pub fn Groups.adapt(edit self) {
   claim never panics
   claim never allocates
 
+  // While there are enough groups, lives that were counted in different buckets never share one.
+  claim every shorter: Life, longer: Life {
+    if buckets_used(old @histogram) <= @boundaries.size + 1
+        and (old @histogram)[bucket_of(shorter)] > 0
+        and (old @histogram)[bucket_of(longer)] > 0
+        and bucket_of(shorter) < bucket_of(longer) {
+      @boundaries.any(boundary => shorter < boundary <= longer)
+    }
+  }
+
   place_boundaries(edit @boundaries, @histogram)
   for edit count in @histogram { count -= count.ceil_div(decay) }
 }
 
 pub fn Groups.bytes(self) -> Int { 8 * (@boundaries.size + @histogram.size) }
+
+spec fn buckets_used(buckets: [Size]) -> Int { buckets.count(pages => pages > 0) }
 
 fn bucket_of(life: Life) -> Bucket { level_of(life) / levels_per_bucket }
 

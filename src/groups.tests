@@ -34,6 +34,39 @@ test "a flood doesn't take in the shorter lives, even when groups are scarce" {
   expect groups.boundaries == [128]
 }
 
+type Exponent = Int where 0 <= it <= 60
+
+// From 2 to 512 pages that were given one life. Powers of two make floods common.
+data Burst { life_exponent: Exponent, pages_exponent: Int where 1 <= it <= 9 }
+
+fn Burst.life(self) -> Life { 1 << @life_exponent }
+fn Burst.pages(self) -> Int { 1 << @pages_exponent }
+
+fn adapted_to(bursts: [Burst], count: Count) -> Groups {
+  var groups = Groups.new(count)
+  for burst in bursts { groups.record_many(burst.life(), burst.pages()) }
+  groups.adapt()
+  groups
+}
+
+test "no group goes unused while another mixes lives" (bursts: List<Burst>) {
+  count = each(2, 3, 6, 20)
+  groups = adapted_to(bursts, count)
+  lives = Set.of(bursts.map(burst => burst.life()))
+  used = Set.of(bursts.map(burst => groups.group_for(burst.life())))
+  expect used.size == min(lives.size, count)
+}
+
+// How many more pages are on one side of a boundary than on the other.
+fn imbalance(bursts: [Burst], boundary: Life) -> Int {
+  bursts.sum(burst => if burst.life() < boundary { burst.pages() } else { -burst.pages() }).abs()
+}
+
+test "two groups share the pages as evenly as any boundary could" (bursts: List<Burst>) {
+  chosen = imbalance(bursts, adapted_to(bursts, 2).boundaries[0])
+  for burst in bursts { expect chosen <= imbalance(bursts, burst.life()) }
+}
+
 test "the boundaries forget lives that are no longer seen" {
   var groups = Groups.new(2)
   groups.record_many(100, 1000)
