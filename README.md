@@ -51,8 +51,9 @@ A `Comparison` runs a drive beside a single-stream twin. If you don't need the r
 - **Predicting.** A page's spare area says when it was written, so an overwrite reveals how long it
   lived. Each address range keeps a moving average of the logarithms of those lives. A range that
   has seen no overwrite is predicted to last.
-- **Grouping.** The boundaries follow a fading histogram of recent predictions, so that each group
-  gets a similar share of the pages being written.
+- **Grouping.** The boundaries follow a fading histogram of recent predictions, which has two
+  buckets for each doubling of a life. Each group gets as near to an equal share of the pages being
+  written as whole buckets allow, and none goes unused while another holds two buckets.
 - **Cleaning.** A write cleans at most one block. It prefers one with many dead pages that has
   stopped losing more. A live page there that has outlived its prediction is expected to live at
   least as long again, and moves up a group or more.
@@ -65,8 +66,8 @@ demo/ is a mine truck with two sensor loops, route updates and lasting records.
 ```text
                host writes   copies  flash writes  erases  amplification
 single stream      528,000  712,374     1,240,374  18,870           2.35
-by lifetime        528,000   73,392       601,392   8,891           1.14
-Grouping saved 638,982 copies (89.7%).
+by lifetime        528,000   84,805       612,805   9,070           1.16
+Grouping saved 627,569 copies (88.1%).
 ```
 
 `stet build bench/main.stet -o tmp/bench && tmp/bench` tries other patterns, on 4,096 blocks of which
@@ -74,11 +75,11 @@ an eighth are spare. These are its copies for each host write:
 
 | Pattern | Single stream | By lifetime |
 |-|-:|-:|
-| The truck | 1.68 | 0.14 |
+| The truck | 1.68 | 0.17 |
 | The truck, with its layout moved three times | 1.96 | 0.23 |
-| Nine writes in ten go to the first tenth of the addresses | 3.62 | 1.00 |
+| Nine writes in ten go to the first tenth of the addresses | 3.62 | 1.04 |
 | The same, with the hot addresses scattered among the cold | 3.75 | 1.22 |
-| Uniformly random | 2.96 | 2.98 |
+| Uniformly random | 2.96 | 2.99 |
 
 A write took 80 to 320 ns there, with its cleaning but with no data to move.
 

@@ -13,6 +13,7 @@ const levels_per_bucket = levels_per_doubling / 2
 const lasting_bucket = lasting_level / levels_per_bucket
 
 type Bucket = Int where 0 <= it <= lasting_bucket
+type Histogram = [Size; lasting_bucket + 1]
 
 // The histogram loses an eighth of its counts each time that the boundaries move.
 const decay = 8
@@ -20,7 +21,7 @@ const decay = 8
 pub type Groups {
   // The shortest life of each group but the first.
   pub readonly boundaries: List<Life>,
-  histogram: [Size; lasting_bucket + 1] = [0; lasting_bucket + 1],
+  histogram: Histogram = [0; lasting_bucket + 1],
 }
   claim @boundaries.is_sorted() and @boundaries.size < max_pages
 
@@ -100,8 +101,6 @@ pub fn Groups.adapt(edit self) {
 
 pub fn Groups.bytes(self) -> Int { 8 * (@boundaries.size + @histogram.size) }
 
-spec fn buckets_used(buckets: [Size]) -> Int { buckets.count(pages => pages > 0) }
-
 fn bucket_of(life: Life) -> Bucket { level_of(life) / levels_per_bucket }
 
 // The boundary that ends a group with this bucket.
@@ -115,11 +114,22 @@ fn boundary_after(bucket: Bucket) -> Life {
   if bucket == 0 { 2 } else { life_at((bucket + 1) * levels_per_bucket) }
 }
 
-// Ends each group once it has its share of the pages that the groups before it left. A bucket is
-// never split, so pages with one life stay together, and don't use up the other groups.
-fn place_boundaries(edit boundaries: [Life], histogram: [Size; lasting_bucket + 1]) {
+// Ends each group where it comes nearest to its share of the pages that the groups before it left,
+// or sooner if a later group would go unused. A bucket is never split, so pages with one life stay
+// together.
+fn place_boundaries(edit boundaries: [Life], histogram: Histogram) {
+  spec has_enough_groups = buckets_used(histogram) <= boundaries.size + 1
+
   claim never panics
   claim boundaries.is_sorted()
+
+  // With enough groups, each bucket that's in use ends one.
+  claim every bucket in 0..lasting_bucket {
+    spec rank = buckets_used(histogram[..bucket])
+    if has_enough_groups and histogram[bucket] > 0 and rank < boundaries.size {
+      boundaries[rank] == boundary_after(bucket)
+    }
+  }
 
   boundaries.fill(lasting)
   var group = 0, in_group = 0, left: Int = histogram.sum()
@@ -132,12 +142,27 @@ fn place_boundaries(edit boundaries: [Life], histogram: [Size; lasting_bucket + 
       if at < group { bucket_of(boundary - 1) < bucket } else { boundary == lasting }
     }
 
+    invariant if has_enough_groups { group == buckets_used(histogram[..bucket]) }
+    invariant every done in 0..bucket {
+      spec rank = buckets_used(histogram[..done])
+      if has_enough_groups and histogram[done] > 0 {
+        rank < group and boundaries[rank] == boundary_after(done)
+      }
+    }
+
     if group == boundaries.size { return }
+    if histogram[bucket] == 0 { continue }
+
     in_group += histogram[bucket]
     groups_left = boundaries.size + 1 - group
-    if in_group > 0 and in_group >= left / groups_left {
+    later = histogram[bucket + 1..]
+    next_pages = later.first_where(pages => pages > 0) else 0
+    is_nearest_to_share = in_group + next_pages / 2 >= left / groups_left
+    if is_nearest_to_share or later.count(pages => pages > 0) < groups_left {
       boundaries[group] = boundary_after(bucket)
       (group, in_group, left) = (group + 1, 0, left - in_group)
     }
   }
 }
+
+spec fn buckets_used(buckets: [Size]) -> Int { buckets.count(pages => pages > 0) }
