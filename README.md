@@ -103,7 +103,8 @@ These hold for every drive that the options allow, after any writes.
 **Where pages go**
 - A write gets the prediction that stood before it arrived, and the group that this selected then. If
   the same call goes on to copy the page, it gets the group that the prediction selects by then.
-- A write teaches the predictor only how long the page that it replaces really lived.
+- A write teaches the predictor only how long the page that it replaces really lived, and
+  changes no other range's estimate.
 - With any one set of boundaries, a longer predicted life never selects a shorter-lived group.
 - A copied page that has outlived its prediction gets one that's greater than its age, and moves to a
   longer-lived group, if there is one. Any other copy keeps its prediction. Either way, it goes to

@@ -107,6 +107,8 @@ pub fn Drive.write(edit self, address: Int, contents: [u8]) fails AccessError us
     learned == address and (old self).tag_at(address)?.written_at == old @host_writes - lived
   }
 
+  claim @predictor.differs_only_at(old @predictor, address)
+
   // Any other page that moves goes to the group that suits it now.
   claim every other: Int {
     other == address

@@ -48,6 +48,15 @@ pub spec fn Predictor.covers(self, capacity: Int) -> Bool {
   capacity <= @estimates.size * @range_size
 }
 
+// Whether every range has the estimate that it had before, apart from the one that holds `address`.
+pub spec fn Predictor.differs_only_at(self, before: Predictor, address: Int) -> Bool {
+  @range_size == before.range_size
+    and @estimates.size == before.estimates.size
+    and every range, estimate in @estimates {
+      range == address / @range_size or estimate == before.estimates[range]
+    }
+}
+
 pub fn Predictor.bytes(self) -> Int { 2 * @estimates.size }
 
 fn blend(estimate: Level, seen: Level) -> Level {
