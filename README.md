@@ -46,14 +46,17 @@ A `Comparison` runs a drive beside a single-stream twin. If you don't need the r
 | `groups` | 6 | Lifetime groups, each with its own open block. |
 | `ranges` | 1024 | Address ranges that the predictor tells apart, at two bytes each. |
 
+Each option but `page_size` is a `Count`, which is at least 1. Building `Options` with a 0 panics, so
+check a number from outside with `Count.of(n)`.
+
 ## How it works
 
 - **Predicting.** A page's spare area says when it was written, so an overwrite reveals how long it
   lived. Each address range keeps a moving average of the logarithms of those lives. A range that
   has seen no overwrite is predicted to last.
 - **Grouping.** The boundaries follow a fading histogram of recent predictions, which has two
-  buckets for each doubling of a life. Each group gets as near to an equal share of the pages being
-  written as whole buckets allow, and none goes unused while another holds two buckets.
+  buckets for each doubling of a life. Each group gets a similar share of the pages being written,
+  in whole buckets, and no group goes unused while another holds two buckets that are in use.
 - **Cleaning.** A write cleans at most one block. It prefers one with many dead pages that has
   stopped losing more. A live page there that has outlived its prediction is expected to live at
   least as long again, and moves up a group or more.
@@ -83,9 +86,9 @@ an eighth are spare. These are its copies for each host write:
 
 A write took 80 to 320 ns there, with its cleaning but with no data to move.
 
-Grouping isn't free on a small drive, where each group's two blocks use up much of the spare room. On
-96 blocks (`tmp/bench 96`) the truck still gains, but random writes cost 6.06 copies against 3.28.
-Use fewer groups on such a drive.
+Grouping isn't free on a small drive, or one near its `max_capacity()`, where each group's two blocks
+use up much of the spare room. On 96 blocks (`tmp/bench 96`) the truck still gains, but random writes
+cost 6.06 copies against 3.28. Use fewer groups on such a drive.
 
 ## What's proved
 
@@ -106,6 +109,8 @@ These hold for every drive that the options allow, after any writes.
 - A write teaches the predictor only how long the page that it replaces really lived, and
   changes no other range's estimate.
 - With any one set of boundaries, a longer predicted life never selects a shorter-lived group.
+- When the boundaries move, each bucket that's in use gets a group of its own, if there are enough
+  groups.
 - A copied page that has outlived its prediction gets one that's greater than its age, and moves to a
   longer-lived group, if there is one. Any other copy keeps its prediction. Either way, it goes to
   the group that its prediction selects.
@@ -129,5 +134,6 @@ These hold for every drive that the options allow, after any writes.
   back from its row and column.
 - That cleaning chooses the best block, which is tested against a search of every block. It's only
   proved to choose a full block that has a dead page.
-- How an estimate is worked out from the lives that were seen, how the boundaries adapt, and how
-  much copying is saved.
+- How an estimate is worked out from the lives that were seen, and how much copying is saved.
+- That the histogram follows the recent predictions, that the boundaries keep moving, and how the
+  groups are shared out when there are more buckets in use than groups.
