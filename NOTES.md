@@ -1,33 +1,23 @@
 # Notes
 
 ## Open questions about the spec
-- **Should groups get similar shares of the writes, or lives that are alike?** They get similar
-  shares. So when predictions are widely spread, a light sensor loop can share a group with pages
-  that live 40 times as long. With a tenth of the writes in a loop and the rest random, splitting at
-  the widest differences in life copied 8% less, but it needs more work each time the boundaries move.
-- **Should a range's estimate rise while none of its pages is overwritten?** It doesn't, since only an
-  overwrite teaches it. A loop that stopped a million writes ago is still predicted its old life, so
-  records that are first written there start in a short-lived group.
-- **How little is "very little memory"?** Taken to mean an amount that doesn't grow with the drive:
-  two bytes for each address range, and nothing for each page. A page's time of writing, prediction
-  and group are kept on the flash, in its spare area, and `predictor_bytes()` leaves them out. So a
-  real device would pay one spare-area read for each overwrite.
-- **When does a page that outlives its prediction move?** When its block is next cleaned. Moving it
-  sooner would add copies, which is what the package is there to avoid.
-- **Which single-stream drive is the baseline?** This same drive with one group: the same flash,
-  capacity and choice of blocks to clean. So the report shows the effect of grouping alone.
-- **Does the flash fail?** The spec names no power cuts, bad blocks or wear, so none is simulated.
+None.
 
 ## Rules that must always hold
-1. I read back what I last wrote to an address, however wrong the predictions were.
-2. A write to an address on the drive is never refused for lack of room.
-3. A prediction depends only on the writes that came before it.
+1. I read back what I last wrote to an address, unless I've trimmed it since, however wrong the
+   predictions were.
+2. A write to an address on the drive is never refused for lack of room, after any mix of writes and
+   trims.
+3. A prediction depends only on the writes and trims that came before it.
 4. A longer predicted life never selects a shorter-lived group.
 5. When cleaning finds that a page has outlived its prediction, it moves the page to a longer-lived
    group, if there is one.
-6. Flash writes equal my writes plus the reported copies, exactly.
-7. The predictor's memory doesn't grow with the drive, or with the number of writes.
+6. Flash writes equal my writes plus the reported copies, exactly, after any mix of writes and trims.
+7. The predictor's memory doesn't grow with the drive, or with the number of writes or trims.
 8. The boundaries never leave a group unused while another mixes lives that the histogram tells apart.
+9. What I trimmed is gone. Until I write that address again it reads as empty, and cleaning never
+   copies the discarded page or brings back an older one.
+10. A trim leaves the data at every address outside its run as it was.
 
 ## Other rules that a user would notice
 - A page that's overwritten by the very next write has a life of 1. Copies don't count as time.
@@ -39,3 +29,27 @@
   between two of them gets no pages, and its block stays open.
 - A copied page that's still within its prediction keeps it, and goes to the group that the
   prediction selects today. If the boundaries have risen, that can be a lower-numbered group.
+- Groups get similar shares of the writes, and not lives that are alike. So when predictions are
+  widely spread, a light sensor loop can share a group with pages that live 40 times as long.
+- Only an overwrite or a trim teaches a range, so its estimate doesn't rise while it's idle. A loop
+  that stopped a million writes ago is still predicted its old life.
+- "Very little memory" is an amount that doesn't grow with the drive: two bytes for each address
+  range, and nothing for each page. A page's time of writing, prediction and group are in its spare
+  area on the flash, and `predictor_bytes()` leaves them out. So a real device would pay one
+  spare-area read for each page that's overwritten or discarded.
+- A page that outlives its prediction moves when its block is next cleaned, and no sooner.
+- The baseline is this same drive with one group: the same flash, capacity, trims and choice of
+  blocks to clean. So the report shows the effect of grouping alone.
+- The flash never fails: no power cuts, bad blocks or wear are simulated.
+- A trim skips an address that holds no data, and returns how many pages it discarded. The counts
+  keep the sum of those. Its time depends on its count, and not on the drive's size.
+- A trim that fails changes nothing. It's refused for the first of these that applies: its first
+  address isn't on the drive, whatever the count; its count is negative; or its run goes past the
+  end, when the error names the first address past the end.
+- A trim takes no time on the drive's clock, programs and erases nothing, and doesn't move the
+  boundaries. Its pages are dead at once, as if the next write had replaced them, and cleaning
+  chooses a block accordingly.
+- Each discarded page teaches its own range once, in rising order of address, the life that it would
+  have had if the next write had replaced it. A skipped address teaches nothing, and nor does the
+  next write to a trimmed address.
+- Once a page has been discarded, the report ends with a line such as "Trims discarded 1 page."
