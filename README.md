@@ -32,6 +32,7 @@ A `Comparison` runs a drive beside a single-stream twin. If you don't need the r
 | `write(address, contents)` | Writes exactly one page. Fails for a bad address or size. |
 | `read(address)` | Returns the page, or none if it was never written. |
 | `counts()` | Returns the host writes, copies, flash writes and erases so far. |
+| `addresses_used()` | Says how many addresses hold data now, without a search. |
 | `predicted_life(address)` | Says how many writes a page written there now should survive, or `lasting`. |
 | `group_for(life)`, `boundaries()` | Show how lives are grouped now. Group 0 is the shortest-lived. |
 | `tag(address)` | Returns a page's group, prediction and time of writing. |

@@ -189,6 +189,9 @@ pub fn Drive.counts(self) -> Counts {
   }
 }
 
+// The number of addresses that hold data now.
+pub fn Drive.addresses_used(self) -> Size { @streams.store.addresses_used }
+
 fn Drive.checked_address(self, address: Int) -> u32 fails AccessError {
   if not 0 <= address < @options.capacity { fail :no_such_address(address) }
   u32(address)

@@ -10,7 +10,10 @@ pub type Store {
   pub readonly flash: Flash,
   // The page that holds each address's latest data.
   pub readonly pages: List<u32>,
+  // The number of addresses that hold data.
+  pub readonly addresses_used: Size = 0,
 }
+  claim @addresses_used == @pages.count(page => page != no_page)
   claim @flash.tags.size <= max_pages
   claim every address, page in @pages {
     page == no_page
@@ -60,6 +63,7 @@ pub fn Store.write(edit self, to: Destination, contents: [u8]) {
   }
 
   @flash.program(to.page, to.tag, contents)
+  if @pages[to.tag.address] == no_page { @addresses_used += 1 }
   @pages[to.tag.address] = u32(to.page)
 }
 
@@ -123,9 +127,6 @@ pub spec fn Store.is_within(self, address: Int, start: Int, end: Int) -> Bool {
 pub spec fn Store.is_unmoved(self, before: Store, address: Int) -> Bool {
   @page_at(address) == before.page_at(address) and @tag_at(address) == before.tag_at(address)
 }
-
-// The number of addresses that have been written.
-pub spec fn Store.addresses_used(self) -> Int { @pages.count(page => page != no_page) }
 
 // The number of addresses whose data is in a block.
 pub spec fn Store.addresses_in(self, block: Int) -> Int {

@@ -118,4 +118,4 @@ pub spec fn Streams.has_shape(self, options: Options) -> Bool {
 }
 
 // The number of pages whose data has moved away, but that aren't marked dead.
-pub spec fn Streams.unmarked_pages(self) -> Int { @blocks.live_pages() - @store.addresses_used() }
+pub spec fn Streams.unmarked_pages(self) -> Int { @blocks.live_pages() - @store.addresses_used }

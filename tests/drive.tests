@@ -68,6 +68,7 @@ test "a full drive accepts every write, and reads like a plain list" (shape: Sha
     counts = drive.counts()
     expect counts.host_writes == step + 1 and counts.flash_writes == step + 1 + counts.copies
     expect counts.copies - before.copies < options.pages_per_block
+    expect drive.addresses_used() == plain.count(value => value is not none)
     for other, value in plain {
       expect drive.read(other).map(page => page.load_le16(0)) == value
     }
