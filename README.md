@@ -30,8 +30,9 @@ A `Comparison` runs a drive beside a single-stream twin. If you don't need the r
 | A `Drive`'s call | What it does |
 |-|-|
 | `write(address, contents)` | Writes exactly one page. Fails for a bad address or size. |
-| `read(address)` | Returns the page, or none if it was never written. |
-| `counts()` | Returns the host writes, copies, flash writes and erases so far. |
+| `read(address)` | Returns the page, or none if it was never written or has been trimmed. |
+| `trim(first, count)` | Discards the data at a run of addresses, and returns how many held any. Fails if the run isn't all on the drive, or the count is negative. |
+| `counts()` | Returns the host writes, copies, flash writes, erases and pages discarded so far. |
 | `addresses_used()` | Says how many addresses hold data now, without a search. |
 | `predicted_life(address)` | Says how many writes a page written there now should survive, or `lasting`. |
 | `group_for(life)`, `boundaries()` | Show how lives are grouped now. Group 0 is the shortest-lived. |

@@ -10,7 +10,7 @@ import ./src/life
 import ./src/options
 import ./src/report
 
-// Reads and writes pages by address.
+// Reads, writes and trims pages by address.
 pub type Drive = drive.Drive
 pub type AccessError = drive.AccessError
 

@@ -124,7 +124,7 @@ pub fn Blocks.allocate(edit self, group: Size, now: Size) -> Size {
   page
 }
 
-// Records that a page's address has been overwritten.
+// Records that a page's address has been overwritten or trimmed.
 pub fn Blocks.mark_dead(edit self, page: Size, now: Size) {
   require @states.get(page / @pages_per_block) is some(held) and held.dead_pages < held.used_pages
 

@@ -15,13 +15,14 @@ import ./streams { Streams }
 const adaptations_per_fill = 16
 const min_adaptation_period = 64
 
-pub type AccessError = no_such_address(Int) | wrong_page_size(Size)
+pub type AccessError = no_such_address(Int) | wrong_page_size(Size) | negative_count(Int)
 
 AccessError is Shown {
   fn text(self) -> Text {
     match self {
       :no_such_address(address) => "address {address} isn't on the drive"
       :wrong_page_size(size) => "a write has to be one whole page, and this one has {size} bytes"
+      :negative_count(count) => "a trim can't cover {count} pages"
     }
   }
 }
@@ -34,6 +35,7 @@ pub type Drive {
   // This is also the drive's clock.
   host_writes: Size = 0,
   copies: Size = 0,
+  discarded: Size = 0,
 }
   claim @streams.store.flash.writes == @host_writes + @copies
   claim @predictor.bytes() <= 2 * @options.ranges
@@ -70,7 +72,7 @@ pub fn Drive.new(options: Options) -> Drive fails OptionsError {
 // What `read` returns, for use in claims.
 pub spec fn Drive.data_at(self, address: Int) -> [u8]? { @streams.store.data_at(address) }
 
-// Returns what was last written to an address, or none if nothing has been.
+// Returns what was last written to an address, or none if it was never written or is trimmed.
 pub fn Drive.read(self, address: Int) -> [u8]? fails AccessError {
   claim never panics
   claim succeeds == (0 <= address < @options.capacity)
@@ -137,6 +139,24 @@ pub fn Drive.write(edit self, address: Int, contents: [u8]) fails AccessError us
   }
 }
 
+// Discards the data at `count` addresses, starting at `first`, and returns how many of them held
+// any. It takes no time on the drive's clock. A trim that fails changes nothing.
+pub fn Drive.trim(edit self, first: Int, count: Int) -> Size fails AccessError uses nothing {
+  start: Size = @checked_address(first)
+  if count < 0 { fail :negative_count(count) }
+  if count > @options.capacity - start { fail :no_such_address(@options.capacity) }
+
+  var discarded: Size = 0
+  for address in start..start + count {
+    if @streams.store.page_of(address) is none { continue }
+    @streams.discard(address, @host_writes)
+    discarded += 1
+  }
+
+  @discarded += discarded
+  discarded
+}
+
 // The life that the next write would be given, if it were to this address.
 pub fn Drive.predicted_life(self, address: Int) -> Life fails AccessError {
   claim never panics
@@ -159,7 +179,7 @@ pub fn Drive.boundaries(self) -> [Life] { @groups.boundaries }
 // What `tag` returns, for use in claims.
 pub spec fn Drive.tag_at(self, address: Int) -> Tag? { @streams.store.tag_at(address) }
 
-// Says how an address's data was last placed, or returns none if it was never written.
+// Says how an address's data was last placed, or returns none if it holds no data.
 pub fn Drive.tag(self, address: Int) -> Tag? fails AccessError {
   claim never panics
   claim succeeds == (0 <= address < @options.capacity)
@@ -186,6 +206,7 @@ pub fn Drive.counts(self) -> Counts {
     copies: @copies,
     flash_writes: @streams.store.flash.writes,
     erases: @streams.store.flash.erases,
+    discarded: @discarded,
   }
 }
 

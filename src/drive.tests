@@ -41,3 +41,22 @@ test "each page that moves is counted, and goes up a group if it's overdue" (see
     expect moved <= drive.copies - copies_before <= moved + 1
   }
 }
+
+test "a trimmed page leaves its block just as an overwritten one does" (seed: u32) {
+  options = Options { blocks: 14, capacity: 24, pages_per_block: 4, page_size: 0, groups: 4 }
+  var drive = Drive.new(options), rng = random.new(seed)
+  for address in 0..24 { drive.write(address, []) }
+  for _ in 0..200 {
+    address = rng.below(24)
+    block = drive.places()[address].page / 4
+    was_full = drive.streams.blocks.states[block].used_pages == 4
+    var trimmed = copy drive
+    expect trimmed.trim(address, 1) == 1
+    drive.write(address, [])
+
+    // Otherwise the write may have changed the block in another way, by adding to it or erasing it.
+    if was_full and drive.counts().erases == trimmed.counts().erases {
+      expect trimmed.streams.blocks.states[block] == drive.streams.blocks.states[block]
+    }
+  }
+}

@@ -9,6 +9,8 @@ pub data Counts {
   // Pages programmed, as counted by the flash itself.
   flash_writes: Size,
   erases: Size,
+  // Pages whose data trims have discarded.
+  discarded: Size = 0,
 }
 
 // Flash writes for each host write, or none before the first.

@@ -67,7 +67,15 @@ pub fn Store.write(edit self, to: Destination, contents: [u8]) {
   @pages[to.tag.address] = u32(to.page)
 }
 
-// Returns a programmed page's tag, unless a newer page has replaced it.
+// Forgets an address's data. Its page stays programmed, but nothing leads to it any more.
+pub fn Store.discard(edit self, address: Size) {
+  proved require @page_at(address) is not none
+
+  @pages[address] = no_page
+  @addresses_used -= 1
+}
+
+// Returns a programmed page's tag, unless it was discarded or a newer page has replaced it.
 pub fn Store.live_tag(self, page: Size) -> Tag? {
   proved require page < @flash.tags.size
     and @flash.tags[page] is some(spare)

@@ -15,3 +15,11 @@ test "an address follows its data through an overwrite and a move" {
   expect store.read(1) == "new".bytes and store.page_of(1) == 2
   expect store.read(0) is none
 }
+
+test "neither a discarded page nor an older one is live" {
+  var store = Store.new(Flash.new(2, 2, 3), 2)
+  store.write(destination(0, 1), "old")
+  store.write(destination(1, 1), "new")
+  store.discard(1)
+  expect store.read(1) is none and store.live_tag(0) is none and store.live_tag(1) is none
+}

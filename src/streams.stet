@@ -58,6 +58,15 @@ pub fn Streams.write(edit self, tag: Tag, contents: [u8]) {
   @store.write(Destination { page, tag }, contents)
 }
 
+// Discards an address's data. Its page is then dead, as if a write at time `now` had replaced it.
+pub fn Streams.discard(edit self, address: Size, now: Size) {
+  proved require @store.page_at(address) is not none
+
+  page = @store.page_of(address) else panic("only an address that holds data is discarded")
+  @blocks.mark_dead(page, now)
+  @store.discard(address)
+}
+
 // Moves the data of the tag's address. Its old page isn't marked dead, since that would requeue a
 // block that's about to be erased.
 pub fn Streams.relocate(edit self, tag: Tag, now: Size) {

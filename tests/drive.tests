@@ -50,10 +50,11 @@ fn Shape.options(self) -> Options {
 }
 
 test "a full drive accepts every write, and reads like a plain list" (shape: Shape, seed: u32) {
+  trim_chance = each(0.0, 0.05, 0.5)
   options = shape.options()
   var drive = Drive.new(options), rng = random.new(seed)
   var plain: List<u16?> = List.filled(options.capacity, none)
-  var first_busy = 0, busy_count = 1
+  var first_busy = 0, busy_count = 1, discarded = 0
   for step in 0..600 {
     // The busy addresses keep changing, so the past is a poor guide.
     if rng.chance(0.03) {
@@ -65,9 +66,19 @@ test "a full drive accepts every write, and reads like a plain list" (shape: Sha
     drive.write(address, u16(step).le_bytes())
     plain[address] = u16(step)
 
+    if rng.chance(trim_chance) {
+      first = rng.below(options.capacity)
+      end = rng.between(first, options.capacity)
+      held = plain[first..end].count(value => value is not none)
+      expect drive.trim(first, end - first) == held
+      plain[first..end].fill(none)
+      discarded += held
+    }
+
     counts = drive.counts()
     expect counts.host_writes == step + 1 and counts.flash_writes == step + 1 + counts.copies
     expect counts.copies - before.copies < options.pages_per_block
+    expect counts.discarded == discarded
     expect drive.addresses_used() == plain.count(value => value is not none)
     for other, value in plain {
       expect drive.read(other).map(page => page.load_le16(0)) == value
