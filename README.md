@@ -53,9 +53,9 @@ check a number from outside with `Count.of(n)`.
 
 ## How it works
 
-- **Predicting.** A page's spare area says when it was written, so an overwrite reveals how long it
-  lived. Each address range keeps a moving average of the logarithms of those lives. A range that
-  has seen no overwrite is predicted to last.
+- **Predicting.** A page's spare area says when it was written, so an overwrite or a trim reveals
+  how long it lived. Each address range keeps a moving average of the logarithms of those lives. A
+  range that has seen no page die is predicted to last.
 - **Grouping.** The boundaries follow a fading histogram of recent predictions, which has two
   buckets for each doubling of a life. Each group gets a similar share of the pages being written,
   in whole buckets, and no group goes unused while another holds two buckets that are in use.

@@ -19,7 +19,8 @@ pub type Options = options.Options
 pub type OptionsError = options.OptionsError
 pub type Count = flash.Count
 
-// A page's life, in host writes. `lasting` means that it isn't expected to be overwritten.
+// A page's life, in host writes. `lasting` means that it isn't expected to be overwritten or
+// trimmed.
 pub type Life = life.Life
 pub const lasting = life.lasting
 

@@ -148,7 +148,10 @@ pub fn Drive.trim(edit self, first: Int, count: Int) -> Size fails AccessError u
 
   var discarded: Size = 0
   for address in start..start + count {
-    if @streams.store.page_of(address) is none { continue }
+    tag = @streams.store.tag_of(address) else continue
+
+    // The life that the page would have had if the next write had replaced it.
+    @predictor.learn(address, @host_writes - tag.written_at)
     @streams.discard(address, @host_writes)
     discarded += 1
   }

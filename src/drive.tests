@@ -60,3 +60,25 @@ test "a trimmed page leaves its block just as an overwritten one does" (seed: u3
     }
   }
 }
+
+test "the predictor learns the life of each page that dies, and nothing else" (seed: u32) {
+  options = Options { blocks: 14, capacity: 24, pages_per_block: 4, page_size: 0, groups: 4 }
+  var drive = Drive.new(Options { ..options, ranges: 5 }), rng = random.new(seed)
+  var plain = Predictor.new(24, 5), written_at: List<Int?> = List.filled(24, none)
+  for now in 0..200 {
+    first = rng.below(24)
+    end = min(first + rng.below(4), 24)
+    _ = drive.trim(first, end - first)
+    for address in first..end {
+      if written_at[address].take() is some(born) { plain.learn(address, now - born) }
+    }
+
+    written = rng.below(24)
+    drive.write(written, [])
+    if written_at[written] is some(born) { plain.learn(written, now - born) }
+    written_at[written] = now
+    for address in 0..24 {
+      expect drive.predicted_life(address) == plain.predict(address)
+    }
+  }
+}

@@ -2,7 +2,7 @@
 
 const max_exponent = 60
 
-// The life of a page that isn't expected to be overwritten. No real age comes near it.
+// The life of a page that isn't expected to be overwritten or trimmed. No real age comes near it.
 pub const lasting = 1 << max_exponent
 
 // The number of host writes from a page's own to the one that replaces it.

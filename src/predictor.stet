@@ -14,7 +14,7 @@ type Estimate = u16 where it <= lasting_level
 pub type Predictor { range_size: Count, estimates: List<Estimate> }
 
 // Splits the addresses into at most `ranges` equal ranges. Each is expected to last until one of
-// its pages is overwritten.
+// its pages is overwritten or trimmed.
 pub fn Predictor.new(capacity: Count, ranges: Count) -> Predictor {
   claim result.covers(capacity)
   claim result.bytes() <= 2 * ranges
@@ -31,7 +31,7 @@ pub fn Predictor.predict(self, address: Size) -> Life {
   life_at(@estimates[address / @range_size])
 }
 
-// Learns from a page that has just been overwritten.
+// Learns from a page that has just been overwritten or trimmed.
 pub fn Predictor.learn(edit self, address: Size, lived: Life) {
   proved require @covers(address + 1)
 

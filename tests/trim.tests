@@ -1,4 +1,4 @@
-import flashstreams { Counts, Drive, Options }
+import flashstreams { Counts, Drive, Options, Tag, lasting }
 
 // Its ranges are 0 to 3, 4 to 7, 8 to 11 and 12 to 15.
 const small = Options {
@@ -79,4 +79,34 @@ test "a full drive that's trimmed and filled over and over never copies" {
 
   expect drive.counts() is Counts { host_writes: 64_000, copies: 0, discarded: 64_000, .. }
   expect drive.addresses_used() == 0
+}
+
+test "a trim teaches its own range, and a skipped address or the next write teaches nothing" {
+  var drive = Drive.new(small)
+  write_each(edit drive, [0, 8, 9, 10, 11])
+  expect drive.trim(0, 1) == 1
+  for address in 0..16 {
+    expect drive.predicted_life(address) == if address < 4 { 5 } else { lasting }
+  }
+
+  write_each(edit drive, [12, 13, 14])
+  expect drive.trim(0, 4) == 0
+  write_each(edit drive, [0])
+  expect drive.tag(0) is some(Tag { written_at: 8, predicted_life: 5, .. })
+  expect drive.predicted_life(0) == 5
+}
+
+test "a trim teaches in rising order of address" {
+  var drive = Drive.new(small)
+  write_each(edit drive, [0] + List.filled(62, 8) + [1])
+
+  // It teaches a life of 64 and then a life of 1. The other order would give 1.
+  expect drive.trim(0, 2) == 2
+  expect drive.predicted_life(0) == 40
+}
+
+test "a page that's trimmed straight after it was written has a life of 1" {
+  var drive = drive_with(6)
+  expect drive.trim(5, 1) == 1
+  expect drive.predicted_life(5) == 1
 }
