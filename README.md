@@ -25,7 +25,8 @@ fn main() {
 ```
 
 A `Comparison` runs a drive beside a single-stream twin. If you don't need the report, use
-`Drive.new(options)`, which has the same `write`.
+`Drive.new(options)`, which has the same `write` and `trim`. Once a trim has discarded a page, the
+report ends with a line that says how many.
 
 | A `Drive`'s call | What it does |
 |-|-|

@@ -19,8 +19,7 @@ pub type Options = options.Options
 pub type OptionsError = options.OptionsError
 pub type Count = flash.Count
 
-// A page's life, in host writes. `lasting` means that it isn't expected to be overwritten or
-// trimmed.
+// A page's life, in host writes. `lasting` means that the page isn't expected to die.
 pub type Life = life.Life
 pub const lasting = life.lasting
 

@@ -54,6 +54,13 @@ pub fn Comparison.write(edit self, address: Int, contents: [u8]) fails AccessErr
   @single_stream.write(address, [])
 }
 
+// Trims both drives, and returns how many addresses held data. A trim that fails changes neither.
+pub fn Comparison.trim(edit self, first: Int, count: Int) -> Size fails AccessError {
+  discarded = @drive.trim(first, count)
+  _ = @single_stream.trim(first, count)
+  discarded
+}
+
 pub fn Comparison.report(self) -> Report {
   claim result.grouped == @drive.counts() and result.single_stream == @single_stream.counts()
   claim result.grouped.host_writes == result.single_stream.host_writes

@@ -32,7 +32,13 @@ pub Report is Shown {
       table_row("by lifetime", @grouped),
     ]
 
-    unicode.format_table(rows, [:left, :right, :right, :right, :right, :right]) + @verdict()
+    columns = unicode.format_table(rows, [:left, :right, :right, :right, :right, :right])
+    var text = columns + @verdict()
+    if @grouped.discarded > 0 {
+      text.add("\nTrims discarded {@grouped.discarded.with_noun("page")}.")
+    }
+
+    text
   }
 }
 

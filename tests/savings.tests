@@ -81,3 +81,19 @@ test "a sensor loop with few of the writes is kept apart from a ring of records"
   report = comparison.report()
   expect report.grouped.copies < report.single_stream.copies / 100
 }
+
+test "a host that trims and never overwrites has its two loops kept apart" {
+  set_time_limit(120s)
+  var comparison = Comparison.new(Options { blocks: 256, capacity: 14_336, page_size: 0 })
+  for tick in 0..200_000 {
+    for address in [tick % 2048, 2048 + tick % 12_288] {
+      if address % 32 == 0 { _ = comparison.trim(address, 32) }
+      comparison.write(address, [])
+    }
+  }
+
+  report = comparison.report()
+  expect report.single_stream.copies == 609_010 and report.grouped.copies == 992
+  expect comparison.drive.addresses_used() == 14_336
+  expect "{report}".ends_with("(99.8%).\nTrims discarded 385,664 pages.")
+}
