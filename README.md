@@ -86,8 +86,13 @@ an eighth are spare. These are its copies for each host write:
 | Nine writes in ten go to the first tenth of the addresses | 3.62 | 1.04 |
 | The same, with the hot addresses scattered among the cold | 3.75 | 1.22 |
 | Uniformly random | 2.96 | 2.99 |
+| Deleted clips, without trims | 1.90 | 2.10 |
+| The same clips, with trims | 0.22 | 0.22 |
 
-A write took 80 to 320 ns there, with its cleaning but with no data to move.
+The clips have 10 pages each, in a file system that's 60% full. They're deleted in random order, so
+there's no life to predict, and the saving comes from the trims alone.
+
+A write took 35 to 320 ns there, with its cleaning but with no data to move.
 
 Grouping isn't free on a small drive, or one near its `max_capacity()`, where each group's two blocks
 use up much of the spare room. On 96 blocks (`tmp/bench 96`) the truck still gains, but random writes

@@ -1,4 +1,4 @@
-// Measures copying and speed on several patterns of writes.
+// Measures copying and speed on several patterns of writes and trims.
 //
 //     bench [BLOCKS]
 
@@ -10,11 +10,21 @@ import /demo/truck { Truck }
 // After the drive is filled, it's overwritten this many times over.
 const passes = 20
 
+// The file system keeps each clip in a slot of this many addresses, and stays this full. A size
+// that divided a block would line the clips up with the blocks, and flatter the single stream.
+const clip_pages = 10
+const percent_full = 60
+
 type Pattern = truck | moving_truck | hot_and_cold | scattered | uniform
 
-fn trace_of(pattern: Pattern, capacity: Count) -> List<u32> {
-  var rng = random.new(1), truck = Truck.new(capacity, 1)
-  var addresses = List.filled_by(capacity, address => u32(address))
+type Step = write(u32) | trim_clip(u32)
+
+fn filling(capacity: Count) -> List<Step> {
+  List.filled_by(capacity, address => Step.write(u32(address)))
+}
+
+fn trace_of(pattern: Pattern, capacity: Count) -> List<Step> {
+  var rng = random.new(1), truck = Truck.new(capacity, 1), steps = filling(capacity)
   tenth = capacity / 10
   for pass in 0..passes {
     for _ in 0..capacity {
@@ -27,21 +37,54 @@ fn trace_of(pattern: Pattern, capacity: Count) -> List<u32> {
         :uniform => rng.below(capacity)
       }
 
-      addresses.push(u32(address))
+      steps.push(:write(u32(address)))
     }
   }
 
-  addresses
+  steps
 }
 
-// Returns the copies and the time for each host write.
-fn measure(options: Options, addresses: [u32]) -> List<Text> {
+// Clips are deleted in no particular order, and each new one goes to any free slot. The writes are
+// the same with trims and without.
+fn clips_trace(capacity: Count, does_trim: Bool) -> List<Step> {
+  slots = capacity / clip_pages
+  var rng = random.new(1), steps = filling(capacity)
+  var stored = List.filled_by(slots, slot => slot * clip_pages), free = List<Int>()
+  for _ in 0..passes * slots {
+    while stored.size >= slots * percent_full / 100 {
+      deleted = stored.swap_remove(rng.below(stored.size))
+      if does_trim { steps.push(:trim_clip(u32(deleted))) }
+      free.push(deleted)
+    }
+
+    first = free.swap_remove(rng.below(free.size))
+    for address in first..first + clip_pages { steps.push(:write(u32(address))) }
+    stored.push(first)
+  }
+
+  steps
+}
+
+// Returns the copies and the time for each host write. The time includes any trims.
+fn measure(options: Options, steps: [Step]) -> List<Text> {
   var drive = Drive.new(options)
   start = Clock.monotonic()
-  for address in addresses { drive.write(address, []) }
+  for step in steps {
+    match step {
+      :write(address) => drive.write(address, [])
+      :trim_clip(first) => _ = drive.trim(first, clip_pages)
+    }
+  }
+
   seconds = (Clock.monotonic() - start).float_seconds()
-  writes = F64(addresses.size)
+  writes = F64(drive.counts().host_writes)
   [(F64(drive.counts().copies) / writes).to_fixed(2), "{(1e9 * seconds / writes).to_fixed(0)} ns"]
+}
+
+fn row_for(name: Str, options: Options, steps: [Step]) -> List<Text> {
+  var row: List<Text> = [name]
+  for groups in [1, 6] { row.append(measure(Options { ..options, groups }, steps)) }
+  row
 }
 
 fn main() -> u8 {
@@ -55,13 +98,11 @@ fn main() -> u8 {
     ["per write", "copies, 1 group", "time", "copies, 6 groups", "time"],
   ]
   for pattern in Pattern.all {
-    addresses = trace_of(pattern, options.capacity)
-    var row: List<Text> = [pattern.name]
-    for groups in [1, 6] {
-      row.append(measure(Options { ..options, groups }, addresses))
-    }
+    rows.push(row_for(pattern.name, options, trace_of(pattern, options.capacity)))
+  }
 
-    rows.push(row)
+  for (name, does_trim) in [("deleted_clips", false), ("trimmed_clips", true)] {
+    rows.push(row_for(name, options, clips_trace(options.capacity, does_trim)))
   }
 
   Console.print(unicode.format_table(rows, [:left, :right, :right, :right, :right]).trim_end())
