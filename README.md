@@ -100,15 +100,20 @@ cost 6.06 copies against 3.28. Use fewer groups on such a drive.
 
 ## What's proved
 
-These hold for every drive that the options allow, after any writes.
+These hold for every drive that the options allow, after any writes and trims.
 
 **Your data**
-- A read returns what was last written to its address. A write, and any cleaning that it causes,
-  leaves every other address as it was, whatever was predicted.
+- A read returns what was last written to its address, unless that has been trimmed. A write, and
+  any cleaning that it causes, leaves every other address as it was, whatever was predicted.
+- A trimmed address reads as empty, and has no tag, until it's written again. Cleaning copies only
+  pages that hold an address's data, so never a discarded one or an older one.
+- A trim leaves the data and the tag of every address outside its run as they were.
+- A trim fails only for a bad first address, a negative count or a run past the end, which are
+  checked in that order, and then it changes nothing.
 - A write fails only for a bad address or size, and then it changes nothing.
 - A write always finds room, keeps the chip's rules, and finishes after less than a block of copies.
-- Making a drive, reading and writing never panic, unless a count passes 2^56. Running out of the
-  computer's memory isn't covered.
+- Making a drive, reading, writing and trimming never panic, unless a count passes 2^56. Running out
+  of the computer's memory isn't covered.
 - A drive is refused only if its flash is too large, or lacks two spare blocks for each group.
 
 **Where pages go**
@@ -116,6 +121,9 @@ These hold for every drive that the options allow, after any writes.
   the same call goes on to copy the page, it gets the group that the prediction selects by then.
 - A write teaches the predictor only how long the page that it replaces really lived, and
   changes no other range's estimate.
+- A trim teaches the predictor once for each page that it discards, in rising order of address, the
+  life that the next write would have ended. A range in which it discards nothing keeps its estimate.
+- A trim doesn't change the clock, the flash, the boundaries or the histogram.
 - With any one set of boundaries, a longer predicted life never selects a shorter-lived group.
 - When the boundaries move, each bucket that's in use gets a group of its own, if there are enough
   groups.
@@ -129,7 +137,10 @@ These hold for every drive that the options allow, after any writes.
   report. Each successful write counts once.
 - Flash writes also equal the pages of the blocks that were erased, plus the pages in use now.
 - The twin has one group, and the drive's blocks, block size and capacity. It has had the same writes,
-  to the same addresses and in the same order.
+  to the same addresses and in the same order, and trims have discarded as many pages on it and left
+  the same addresses empty.
+- A trim returns how many addresses in its run held data, and the count of discarded pages is the sum
+  of what trims returned. `addresses_used()` is the number of addresses that hold data.
 
 **The predictor's memory**
 - `predictor_bytes()` is at most `2 * ranges + 8 * groups + 960`, whatever the drive's size. It counts
@@ -138,10 +149,11 @@ These hold for every drive that the options allow, after any writes.
 
 ## What's only tested
 
-- How the report prints, with its amplification and its percentage saved. Tests read each figure
-  back from its row and column.
+- How the report prints, with its amplification, its percentage saved and its line on trims. Tests
+  read each figure back from its row and column.
 - That cleaning chooses the best block, which is tested against a search of every block. It's only
   proved to choose a full block that has a dead page.
+- That a discarded page counts in that choice just as an overwritten one does.
 - How an estimate is worked out from the lives that were seen, and how much copying is saved.
 - That the histogram follows the recent predictions, that the boundaries keep moving, and how the
   groups are shared out when there are more buckets in use than groups.

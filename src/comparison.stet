@@ -17,8 +17,9 @@ pub type Comparison {
   claim @single_stream.options.capacity == @drive.options.capacity
   // It stores no data, and has no use for predictions.
   claim @single_stream.options.page_size == 0 and @single_stream.options.ranges == 1
-  // It has had the same writes, to the same addresses and in the same order.
+  // It has had the same writes and trims, to the same addresses and in the same order.
   claim @single_stream.counts().host_writes == @drive.counts().host_writes
+  claim @single_stream.counts().discarded == @drive.counts().discarded
   claim every address: Int {
     @single_stream.tag_at(address)?.written_at == @drive.tag_at(address)?.written_at
   }
@@ -56,6 +57,28 @@ pub fn Comparison.write(edit self, address: Int, contents: [u8]) fails AccessErr
 
 // Trims both drives, and returns how many addresses held data. A trim that fails changes neither.
 pub fn Comparison.trim(edit self, first: Int, count: Int) -> Size fails AccessError {
+  claim never panics
+  claim terminates
+  claim succeeds
+    == (0 <= first < @drive.options.capacity and 0 <= count <= @drive.options.capacity - first)
+  claim if fails {
+    identical(self, old self)
+  } else {
+    result == (old @drive).addresses_among(first, first + count)
+      and @drive.counts().discarded == (old @drive).counts().discarded + result
+  }
+
+  claim every address: Int {
+    if succeeds and first <= address < first + count {
+      @drive.data_at(address) is none
+    } else {
+      @drive.data_at(address) == (old @drive).data_at(address)
+    }
+  }
+
+  prove @drive.addresses_among(first, first + count)
+    == @single_stream.addresses_among(first, first + count)
+
   discarded = @drive.trim(first, count)
   _ = @single_stream.trim(first, count)
   discarded
@@ -64,6 +87,7 @@ pub fn Comparison.trim(edit self, first: Int, count: Int) -> Size fails AccessEr
 pub fn Comparison.report(self) -> Report {
   claim result.grouped == @drive.counts() and result.single_stream == @single_stream.counts()
   claim result.grouped.host_writes == result.single_stream.host_writes
+  claim result.grouped.discarded == result.single_stream.discarded
   claim every counts in [result.grouped, result.single_stream] {
     counts.flash_writes == counts.host_writes + counts.copies
   }

@@ -38,6 +38,7 @@ pub type Drive {
   discarded: Size = 0,
 }
   claim @streams.store.flash.writes == @host_writes + @copies
+  claim @discarded + @streams.store.addresses_used <= @host_writes
   claim @predictor.bytes() <= 2 * @options.ranges
   claim @groups.boundaries.size == @options.groups - 1
   claim @streams.has_shape(@options) and @predictor.covers(@options.capacity)
@@ -53,7 +54,7 @@ pub fn Drive.new(options: Options) -> Drive fails OptionsError {
   claim never panics
   claim succeeds == options.is_workable()
   claim if succeeds {
-    result.options == options and result.counts().flash_writes == 0
+    result.options == options and result.counts().flash_writes == 0 and result.discarded == 0
   }
 
   claim if succeeds {
@@ -88,6 +89,7 @@ pub fn Drive.write(edit self, address: Int, contents: [u8]) fails AccessError us
   claim @copies - old @copies < @options.pages_per_block
   claim succeeds == (0 <= address < @options.capacity and contents.size == @options.page_size)
   claim if fails { identical(self, old self) } else { @host_writes == old @host_writes + 1 }
+  claim @discarded == old @discarded
   claim if succeeds { @data_at(address) == contents }
   claim every other: Int {
     other == address or @data_at(other) == (old self).data_at(other)
@@ -142,12 +144,70 @@ pub fn Drive.write(edit self, address: Int, contents: [u8]) fails AccessError us
 // Discards the data at `count` addresses, starting at `first`, and returns how many of them held
 // any. It takes no time on the drive's clock. A trim that fails changes nothing.
 pub fn Drive.trim(edit self, first: Int, count: Int) -> Size fails AccessError uses nothing {
+  spec prior = old self
+  spec capacity = prior.options.capacity
+
+  claim never panics
+  claim terminates
+  claim if not 0 <= first < capacity {
+    fails :no_such_address(first)
+  } else if count < 0 {
+    fails :negative_count(count)
+  } else if first + count > capacity {
+    fails :no_such_address(capacity)
+  } else {
+    succeeds
+  }
+
+  claim if fails { identical(self, prior) }
+
+  // The run's data is gone, and every other address keeps its own.
+  claim every address: Int {
+    if succeeds and first <= address < first + count {
+      @data_at(address) is none and @tag_at(address) is none
+    } else {
+      @data_at(address) == prior.data_at(address) and @tag_at(address) == prior.tag_at(address)
+    }
+  }
+
+  claim if succeeds {
+    result == prior.addresses_among(first, first + count)
+      and @discarded == prior.discarded + result
+      and @addresses_used() == prior.addresses_used() - result
+  }
+
+  // A trim isn't a write.
+  claim @host_writes == prior.host_writes and @copies == prior.copies
+  claim identical(@streams.store.flash, prior.streams.store.flash)
+  claim identical(@groups, prior.groups)
+
+  // Each discarded page teaches its life once, in rising order of address.
+  claim Predictor.learn.calls.size == @discarded - prior.discarded
+  claim before Predictor.learn(_, learned, lived) {
+    first <= learned < first + count
+      and prior.tag_at(learned)?.written_at == prior.host_writes - lived
+      and every Predictor.learn(_, earlier, _) returned _ { earlier < learned }
+  }
+
+  claim every address in 0..capacity {
+    @predicted_life(address) == prior.predicted_life(address)
+      or any trimmed in first..first + count {
+        prior.tag_at(trimmed) is not none and @predictor.is_same_range(address, trimmed)
+      }
+  }
+
   start: Size = @checked_address(first)
   if count < 0 { fail :negative_count(count) }
   if count > @options.capacity - start { fail :no_such_address(@options.capacity) }
 
   var discarded: Size = 0
   for address in start..start + count {
+    invariant every other in 0..capacity {
+      @predictor.predict(other) == prior.predictor.predict(other) or any trimmed in first..address {
+        prior.tag_at(trimmed) is not none and @predictor.is_same_range(other, trimmed)
+      }
+    }
+
     tag = @streams.store.tag_of(address) else continue
 
     // The life that the page would have had if the next write had replaced it.
@@ -202,7 +262,7 @@ pub fn Drive.predictor_bytes(self) -> Int {
 pub fn Drive.counts(self) -> Counts {
   claim result.flash_writes == result.host_writes + result.copies
   claim result.flash_writes == @streams.store.flash.writes and result.host_writes == @host_writes
-  claim result.erases == @streams.store.flash.erases
+  claim result.erases == @streams.store.flash.erases and result.discarded == @discarded
 
   Counts {
     host_writes: @host_writes,
@@ -214,7 +274,16 @@ pub fn Drive.counts(self) -> Counts {
 }
 
 // The number of addresses that hold data now.
-pub fn Drive.addresses_used(self) -> Size { @streams.store.addresses_used }
+pub fn Drive.addresses_used(self) -> Size {
+  claim result == @addresses_among(0, @options.capacity)
+
+  @streams.store.addresses_used
+}
+
+// The number of addresses from `first` up to `end` that hold data, for use in claims.
+pub spec fn Drive.addresses_among(self, first: Int, end: Int) -> Int {
+  range_list(first, end).count(address => @tag_at(address) is not none)
+}
 
 fn Drive.checked_address(self, address: Int) -> u32 fails AccessError {
   if not 0 <= address < @options.capacity { fail :no_such_address(address) }

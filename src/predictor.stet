@@ -57,6 +57,10 @@ pub spec fn Predictor.differs_only_at(self, before: Predictor, address: Int) -> 
     }
 }
 
+pub spec fn Predictor.is_same_range(self, address: Int, other: Int) -> Bool {
+  address / @range_size == other / @range_size
+}
+
 pub fn Predictor.bytes(self) -> Int { 2 * @estimates.size }
 
 fn blend(estimate: Level, seen: Level) -> Level {

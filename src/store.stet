@@ -71,6 +71,12 @@ pub fn Store.write(edit self, to: Destination, contents: [u8]) {
 pub fn Store.discard(edit self, address: Size) {
   proved require @page_at(address) is not none
 
+  claim never panics
+  claim @page_at(address) is none
+  claim every other: Int {
+    other == address or @data_at(other) == (old self).data_at(other)
+  }
+
   @pages[address] = no_page
   @addresses_used -= 1
 }

@@ -62,6 +62,17 @@ pub fn Streams.write(edit self, tag: Tag, contents: [u8]) {
 pub fn Streams.discard(edit self, address: Size, now: Size) {
   proved require @store.page_at(address) is not none
 
+  claim never panics
+  claim @blocks.room == old @blocks.room and identical(@store.flash, old @store.flash)
+  claim @unmarked_pages() == (old self).unmarked_pages()
+  claim @store.addresses_used == old @store.addresses_used - 1
+  claim @store.page_at(address) is none
+  claim every other: Int {
+    other == address or @store.data_at(other) == (old @store).data_at(other)
+  }
+
+  claim every other: Int { other == address or @store.is_unmoved(old @store, other) }
+
   page = @store.page_of(address) else panic("only an address that holds data is discarded")
   @blocks.mark_dead(page, now)
   @store.discard(address)
