@@ -92,7 +92,7 @@ an eighth are spare. These are its copies for each host write:
 The clips have 10 pages each, in a file system that's 60% full. They're deleted in random order, so
 there's no life to predict, and the saving comes from the trims alone.
 
-A write took 35 to 320 ns there, with its cleaning but with no data to move.
+A write took 35 to 175 ns there, with its cleaning and any trims, but with no data to move.
 
 Grouping isn't free on a small drive, or one near its `max_capacity()`, where each group's two blocks
 use up much of the spare room. On 96 blocks (`tmp/bench 96`) the truck still gains, but random writes
@@ -122,7 +122,8 @@ These hold for every drive that the options allow, after any writes and trims.
 - A write teaches the predictor only how long the page that it replaces really lived, and
   changes no other range's estimate.
 - A trim teaches the predictor once for each page that it discards, in rising order of address, the
-  life that the next write would have ended. A range in which it discards nothing keeps its estimate.
+  life that the page would have had if the next write had replaced it. A range in which it discards
+  nothing keeps its estimate.
 - A trim doesn't change the clock, the flash, the boundaries or the histogram.
 - With any one set of boundaries, a longer predicted life never selects a shorter-lived group.
 - When the boundaries move, each bucket that's in use gets a group of its own, if there are enough
