@@ -1,14 +1,19 @@
 # Notes
 
 ## Open questions about the spec
-None.
+1. Should a page that has outlived the life that I gave still move up? The request for given lives
+   says that a copy keeps its life and goes to the group that this selects, but rule 5 and SPEC.md
+   move such a page to a longer-lived group. Where both can't hold, rule 5 wins for now: the page
+   gets a longer prediction, as any other would. Otherwise a life that's too short would keep it
+   among short-lived pages, to be copied again and again.
 
 ## Rules that must always hold
 1. I read back what I last wrote to an address, unless I've trimmed it since, however wrong the
    predictions were.
 2. A write to an address on the drive is never refused for lack of room, after any mix of writes and
    trims.
-3. A prediction depends only on the writes and trims that came before it.
+3. A prediction depends only on the writes and trims that came before it, unless it's a life that I
+   gave with the write.
 4. A longer predicted life never selects a shorter-lived group.
 5. When cleaning finds that a page has outlived its prediction, it moves the page to a longer-lived
    group, if there is one.
@@ -18,6 +23,8 @@ None.
 9. What I trimmed is gone. Until I write that address again it reads as empty, and cleaning never
    copies the discarded page or brings back an older one.
 10. A trim leaves the data at every address outside its run as it was.
+11. A life that I give never changes any range's estimate.
+12. If I give no lives, the call that takes one makes no difference to my answers, counts or speed.
 
 ## Other rules that a user would notice
 - A page that's overwritten by the very next write has a life of 1. Copies don't count as time.
@@ -53,3 +60,10 @@ None.
   have had if the next write had replaced it. A skipped address teaches nothing, and nor does the
   next write to a trimmed address.
 - Once a page has been discarded, the report ends with a line such as "Trims discarded 1 page."
+- A life that I give is from 1 to `lasting`. It's that one page's prediction, and counts toward the
+  boundaries like any other. The page teaches its range how long it really lived, as any page does.
+- A write with a life is refused for a bad address, then for a wrong size, and then for a life that's
+  out of bounds, with "a page can't have a life of 0". A comparison gives it to both drives.
+- A copy keeps the life that I gave, unless that would break rule 5. So a page that has outlived it
+  keeps it only if it now selects a longer-lived group than the page is in, or the last group. Once
+  cleaning has replaced my life, the page is an ordinary one.
