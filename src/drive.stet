@@ -4,7 +4,7 @@ import ./cleaning { clean, is_regrouped }
 import ./counter { count_one }
 import ./flash { Tag }
 import ./groups { Groups }
-import ./life { Life }
+import ./life { Life, lasting }
 import ./options { Options, OptionsError }
 import ./predictor { Predictor }
 import ./report { Counts }
@@ -15,7 +15,11 @@ import ./streams { Streams }
 const adaptations_per_fill = 16
 const min_adaptation_period = 64
 
-pub type AccessError = no_such_address(Int) | wrong_page_size(Size) | negative_count(Int)
+pub type AccessError =
+  | no_such_address(Int)
+  | wrong_page_size(Size)
+  | negative_count(Int)
+  | impossible_life(Int)
 
 AccessError is Shown {
   fn text(self) -> Text {
@@ -23,6 +27,7 @@ AccessError is Shown {
       :no_such_address(address) => "address {address} isn't on the drive"
       :wrong_page_size(size) => "a write has to be one whole page, and this one has {size} bytes"
       :negative_count(count) => "a trim can't cover {count} pages"
+      :impossible_life(life) => "a page can't have a life of {life}"
     }
   }
 }
@@ -120,13 +125,68 @@ pub fn Drive.write(edit self, address: Int, contents: [u8]) fails AccessError us
       or is_regrouped(other, old @streams.store, @streams.store, @boundaries(), @host_writes)
   }
 
-  checked = @checked_address(address)
-  if contents.size != @options.page_size { fail :wrong_page_size(contents.size) }
+  checked = @checked_write(address, contents)
+  @place(checked, contents, @predictor.predict(checked))
+}
 
+// Like `write`, but this one page takes `life` as its prediction, in place of its range's estimate.
+pub fn Drive.write_with_life(edit self, address: Int, contents: [u8], life: Int) fails AccessError
+    uses nothing {
+  claim never panics except [count_one]
+  claim terminates
+  claim @copies - old @copies < @options.pages_per_block
+  claim if not 0 <= address < @options.capacity {
+    fails :no_such_address(address)
+  } else if contents.size != @options.page_size {
+    fails :wrong_page_size(contents.size)
+  } else if not 1 <= life <= lasting {
+    fails :impossible_life(life)
+  } else {
+    succeeds
+  }
+
+  claim if fails { identical(self, old self) } else { @host_writes == old @host_writes + 1 }
+  claim @discarded == old @discarded
+  claim if succeeds { @data_at(address) == contents }
+  claim every other: Int {
+    other == address or @data_at(other) == (old self).data_at(other)
+  }
+
+  // The page is placed by its life. The same call may move the boundaries, and then copy it.
+  claim if succeeds {
+    @tag_at(address) is some(tag)
+      and tag.written_at == old @host_writes
+      and tag.predicted_life == life
+      and (tag.group == (old self).group_for(tag.predicted_life)
+        or (@copies > old @copies and tag.group == @group_for(tag.predicted_life)))
+  }
+
+  // All that the predictor learns is how long the page that's being replaced really lived.
+  claim Predictor.learn.calls.size == Int(succeeds and (old self).tag_at(address) is not none)
+  claim before Predictor.learn(_, learned, lived) {
+    learned == address and (old self).tag_at(address)?.written_at == old @host_writes - lived
+  }
+
+  claim @predictor.differs_only_at(old @predictor, address)
+
+  // Any other page that moves goes to the group that suits it now.
+  claim every other: Int {
+    other == address
+      or @streams.store.is_unmoved(old @streams.store, other)
+      or is_regrouped(other, old @streams.store, @streams.store, @boundaries(), @host_writes)
+  }
+
+  checked = @checked_write(address, contents)
+  given = Life.of(life) else fail :impossible_life(life)
+  @place(checked, contents, given)
+}
+
+// Carries out a write of either kind, once it has been checked.
+fn Drive.place(edit self, address: u32, contents: [u8], life: Life) {
   now = @host_writes
-  tag = @groups.assign(checked, now, @predictor.predict(checked))
-  if @streams.store.tag_of(checked) is some(replaced) {
-    @predictor.learn(checked, now - replaced.written_at)
+  tag = @groups.assign(address, now, life)
+  if @streams.store.tag_of(address) is some(replaced) {
+    @predictor.learn(address, now - replaced.written_at)
   }
 
   @streams.write(tag, contents)
@@ -288,4 +348,11 @@ pub spec fn Drive.addresses_among(self, first: Int, end: Int) -> Int {
 fn Drive.checked_address(self, address: Int) -> u32 fails AccessError {
   if not 0 <= address < @options.capacity { fail :no_such_address(address) }
   u32(address)
+}
+
+// Returns the address of a write, if both that and the size of its contents are right.
+fn Drive.checked_write(self, address: Int, contents: [u8]) -> u32 fails AccessError {
+  checked = @checked_address(address)
+  if contents.size != @options.page_size { fail :wrong_page_size(contents.size) }
+  checked
 }

@@ -62,6 +62,7 @@ test "a trimmed page leaves its block just as an overwritten one does" (seed: u3
 }
 
 test "the predictor learns the life of each page that dies, and nothing else" (seed: u32) {
+  life_chance = each(0.0, 0.5)
   options = Options { blocks: 14, capacity: 24, pages_per_block: 4, page_size: 0, groups: 4 }
   var drive = Drive.new(Options { ..options, ranges: 5 }), rng = random.new(seed)
   var plain = Predictor.new(24, 5), written_at: List<Int?> = List.filled(24, none)
@@ -74,7 +75,12 @@ test "the predictor learns the life of each page that dies, and nothing else" (s
     }
 
     written = rng.below(24)
-    drive.write(written, [])
+    if rng.chance(life_chance) {
+      drive.write_with_life(written, [], rng.between(1, 100))
+    } else {
+      drive.write(written, [])
+    }
+
     if written_at[written] is some(born) { plain.learn(written, now - born) }
     written_at[written] = now
     for address in 0..24 {

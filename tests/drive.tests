@@ -50,7 +50,7 @@ fn Shape.options(self) -> Options {
 }
 
 test "a full drive accepts every write, and reads like a plain list" (shape: Shape, seed: u32) {
-  trim_chance = each(0.0, 0.05, 0.5)
+  (trim_chance, life_chance) = each((0.0, 0.0), (0.05, 0.0), (0.5, 0.0), (0.05, 0.5))
   options = shape.options()
   var drive = Drive.new(options), rng = random.new(seed)
   var plain: List<u16?> = List.filled(options.capacity, none)
@@ -63,7 +63,12 @@ test "a full drive accepts every write, and reads like a plain list" (shape: Sha
 
     address = (first_busy + rng.below(busy_count)) % options.capacity
     before = drive.counts()
-    drive.write(address, u16(step).le_bytes())
+    if rng.chance(life_chance) {
+      drive.write_with_life(address, u16(step).le_bytes(), 1 << rng.below(rng.between(1, 61)))
+    } else {
+      drive.write(address, u16(step).le_bytes())
+    }
+
     plain[address] = u16(step)
 
     if rng.chance(trim_chance) {

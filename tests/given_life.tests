@@ -1,0 +1,82 @@
+import flashstreams { Counts, Drive, Options, Tag, lasting }
+
+// Its ranges are 0 to 3, 4 to 7, 8 to 11 and 12 to 15.
+const small = Options {
+  blocks: 20,
+  capacity: 16,
+  pages_per_block: 4,
+  page_size: 1,
+  groups: 2,
+  ranges: 4,
+}
+
+fn tag_of(drive: Drive, address: Int) -> Tag { drive.tag(address) else panic("it was written") }
+
+test "a page takes the life that it's given, and the group that this selects" {
+  var drive = Drive.new(small)
+  drive.write_with_life(0, [0], 1001)
+  drive.write_with_life(1, [1], lasting)
+  drive.write(2, [2])
+  drive.write_with_life(3, [3], 1)
+
+  for address, (life, group) in [(1001, 0), (lasting, 1), (lasting, 1), (1, 0)] {
+    tag = tag_of(drive, address)
+    expect tag.predicted_life == life and tag.group == group and tag.written_at == address
+    expect drive.read(address) == [u8(address)]
+  }
+
+  for address in 0..16 { expect drive.predicted_life(address) == lasting }
+  expect drive.counts() == Counts { host_writes: 4, copies: 0, flash_writes: 4, erases: 0 }
+}
+
+test "a life is for one page, and its range learns how long the page really lived" {
+  var drive = Drive.new(small)
+  drive.write_with_life(0, "x", 1000)
+  drive.write(8, "x")
+  drive.write(9, "x")
+  drive.write_with_life(0, "x", 500)
+  expect tag_of(drive, 0).predicted_life == 500
+  for address in 0..4 { expect drive.predicted_life(address) == 3 }
+
+  drive.write(0, "x")
+  expect tag_of(drive, 0).predicted_life == 3
+}
+
+test "a write with a life is refused for its first fault, and changes nothing" {
+  (written, contents, life, message) = each(
+    (16, "no", 0, "address 16 isn't on the drive"),
+    (-1, "n", 1, "address -1 isn't on the drive"),
+    (5, "no", 0, "a write has to be one whole page, and this one has 2 bytes"),
+    (5, "n", 0, "a page can't have a life of 0"),
+    (5, "n", -3, "a page can't have a life of -3"),
+    (5, "n", lasting + 1, "a page can't have a life of 1152921504606846977"),
+    (5, "n", Int.min_value(), "a page can't have a life of -9223372036854775808"),
+  )
+
+  var drive = Drive.new(small), refusal = ""
+  for address in 0..16 { drive.write(address, [u8(address)]) }
+  before = copy drive
+  drive.write_with_life(written, contents, life) catch e { refusal = "{e}" }
+  expect refusal == message
+
+  expect drive.counts() == before.counts()
+  for address in 0..16 {
+    expect drive.read(address) == before.read(address) and drive.tag(address) == before.tag(address)
+    expect drive.predicted_life(address) == before.predicted_life(address)
+  }
+}
+
+test "the lives that are given count toward the boundaries" {
+  var drive = Drive.new(small), ordinary = Drive.new(small)
+  for step in 0..64 {
+    drive.write_with_life(step % 16, "x", if step % 2 == 0 { 100 } else { 1000 })
+    ordinary.write(step % 16, "x")
+  }
+
+  expect drive.boundaries() == [128] and ordinary.boundaries() == [24]
+  for address in 0..16 { expect drive.predicted_life(address) == 16 }
+
+  drive.write_with_life(0, "x", 127)
+  drive.write_with_life(1, "x", 128)
+  expect tag_of(drive, 0).group == 0 and tag_of(drive, 1).group == 1
+}
