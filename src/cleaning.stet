@@ -60,7 +60,9 @@ pub fn clean(edit streams: Streams, edit groups: Groups, now: Size) -> Size {
     }
 
     tag = streams.store.live_tag(page) else continue
-    streams.relocate(groups.assign(tag.address, tag.written_at, groups.revised_life(tag, now)), now)
+    life = groups.revised_life(tag, now)
+    is_life_given = tag.is_life_given and life == tag.predicted_life
+    streams.relocate(groups.assign(tag.address, tag.written_at, life, is_life_given), now)
     copies += 1
   }
 
@@ -82,6 +84,14 @@ pub spec fn is_regrouped(
   if copied.group != group_among(boundaries, copied.predicted_life) { return false }
 
   age = now - original.written_at
-  if age <= original.predicted_life { return copied.predicted_life == original.predicted_life }
-  copied.predicted_life > age and (copied.group > original.group or copied.group == boundaries.size)
+  selected = group_among(boundaries, original.predicted_life)
+  is_high_enough = selected > original.group or selected == boundaries.size
+  if age <= original.predicted_life or (original.is_life_given and is_high_enough) {
+    return copied.predicted_life == original.predicted_life
+      and copied.is_life_given == original.is_life_given
+  }
+
+  copied.predicted_life > age
+    and not copied.is_life_given
+    and (copied.group > original.group or copied.group == boundaries.size)
 }

@@ -106,6 +106,7 @@ pub fn Drive.write(edit self, address: Int, contents: [u8]) fails AccessError us
     @tag_at(address) is some(tag)
       and tag.written_at == old @host_writes
       and tag.predicted_life == (old self).predicted_life(address)
+      and not tag.is_life_given
       and (tag.group == (old self).group_for(tag.predicted_life)
         or (@copies > old @copies and tag.group == @group_for(tag.predicted_life)))
   }
@@ -126,7 +127,7 @@ pub fn Drive.write(edit self, address: Int, contents: [u8]) fails AccessError us
   }
 
   checked = @checked_write(address, contents)
-  @place(checked, contents, @predictor.predict(checked))
+  @place(checked, contents, @predictor.predict(checked), is_life_given: false)
 }
 
 // Like `write`, but this one page takes `life` as its prediction, in place of its range's estimate.
@@ -157,6 +158,7 @@ pub fn Drive.write_with_life(edit self, address: Int, contents: [u8], life: Int)
     @tag_at(address) is some(tag)
       and tag.written_at == old @host_writes
       and tag.predicted_life == life
+      and tag.is_life_given
       and (tag.group == (old self).group_for(tag.predicted_life)
         or (@copies > old @copies and tag.group == @group_for(tag.predicted_life)))
   }
@@ -178,13 +180,13 @@ pub fn Drive.write_with_life(edit self, address: Int, contents: [u8], life: Int)
 
   checked = @checked_write(address, contents)
   given = Life.of(life) else fail :impossible_life(life)
-  @place(checked, contents, given)
+  @place(checked, contents, given, is_life_given: true)
 }
 
 // Carries out a write of either kind, once it has been checked.
-fn Drive.place(edit self, address: u32, contents: [u8], life: Life) {
+fn Drive.place(edit self, address: u32, contents: [u8], life: Life, is_life_given: Bool) {
   now = @host_writes
-  tag = @groups.assign(address, now, life)
+  tag = @groups.assign(address, now, life, is_life_given)
   if @streams.store.tag_of(address) is some(replaced) {
     @predictor.learn(address, now - replaced.written_at)
   }

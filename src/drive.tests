@@ -42,6 +42,34 @@ test "each page that moves is counted, and goes up a group if it's overdue" (see
   }
 }
 
+test "a copy keeps its given life, unless it has to lose it to go up a group" (seed: u32) {
+  options = Options { blocks: 14, capacity: 24, pages_per_block: 4, page_size: 0, groups: 4 }
+  var drive = Drive.new(options), rng = random.new(seed)
+  for address in 0..24 { drive.write(address, []) }
+  for _ in 0..200 {
+    before = drive.places()
+    written = min(rng.below(24), rng.below(24))
+    drive.write_with_life(written, [], rng.between(1, 30))
+
+    for address, place in drive.places() {
+      if address == written or place == before[address] { continue }
+
+      (old_tag, tag) = (before[address].tag, place.tag)
+      age = drive.host_writes - old_tag.written_at
+      lowest_group = if age > old_tag.predicted_life { min(old_tag.group + 1, 3) } else { 0 }
+      expect tag.group >= lowest_group
+      if not old_tag.is_life_given { continue }
+
+      kept = Tag { ..old_tag, group: u32(drive.group_for(old_tag.predicted_life)) }
+      if kept.group >= lowest_group {
+        expect tag == kept
+      } else {
+        expect tag.predicted_life > age and not tag.is_life_given
+      }
+    }
+  }
+}
+
 test "a trimmed page leaves its block just as an overwritten one does" (seed: u32) {
   options = Options { blocks: 14, capacity: 24, pages_per_block: 4, page_size: 0, groups: 4 }
   var drive = Drive.new(options), rng = random.new(seed)

@@ -17,6 +17,17 @@ pub data Tag {
   // The number of host writes that came before this page's. A copy keeps the original's.
   written_at: Size,
   predicted_life: Life,
+  // Whether that prediction is a life that the host gave.
+  is_life_given: Bool = false,
+}
+
+// Only a given life is pointed out, so a host that gives none never sees the field.
+pub Tag is Shown {
+  fn text(self) -> LogLine {
+    place: LogLine = "address: {@address}, group: {@group}, written_at: {@written_at}"
+    given: LogLine = if @is_life_given { ", is_life_given: true" } else { "" }
+    "Tag \{ {place}, predicted_life: {@predicted_life}{given} }"
+  }
 }
 
 // Pages are numbered across the whole chip, starting with those of block 0.

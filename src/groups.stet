@@ -42,12 +42,18 @@ pub fn Groups.group_for(self, life: Life) -> Size {
 }
 
 // Tags a page that's about to be written or copied, with the group that its prediction selects.
-pub fn Groups.assign(edit self, address: u32, written_at: Size, predicted_life: Life) -> Tag {
+pub fn Groups.assign(
+  edit self,
+  address: u32,
+  written_at: Size,
+  predicted_life: Life,
+  is_life_given: Bool,
+) -> Tag {
   claim never panics except [count_one]
   claim result.group == @group_for(result.predicted_life)
 
   @record(predicted_life)
-  Tag { address, group: u32(@group_for(predicted_life)), written_at, predicted_life }
+  Tag { address, group: u32(@group_for(predicted_life)), written_at, predicted_life, is_life_given }
 }
 
 // The prediction for a page that's about to be copied.
@@ -58,8 +64,18 @@ pub fn Groups.revised_life(self, tag: Tag, now: Size) -> Life {
   }
 
   age = now - tag.written_at
-  if age > tag.predicted_life { @extended_life(tag.group, age) } else { tag.predicted_life }
+  if age <= tag.predicted_life { return tag.predicted_life }
+
+  // A life that the host gave stands, unless it would keep an overdue page from moving up.
+  if tag.is_life_given and @group_for(tag.predicted_life) >= @group_after(tag.group) {
+    return tag.predicted_life
+  }
+
+  @extended_life(tag.group, age)
 }
+
+// The next longer-lived group, or the same one if it's the last.
+fn Groups.group_after(self, group: Size) -> Size { min(group + 1, @boundaries.size) }
 
 // Returns a new prediction for a page in `group` that has outlived its old one. It's expected to
 // live as long again, and at least long enough for the next group, or to stay in the last one.
@@ -69,7 +85,7 @@ fn Groups.extended_life(self, group: Size, age: Size) -> Life {
   claim result > age
   claim @group_for(result) >= min(group + 1, @boundaries.size)
 
-  next_group = min(group + 1, @boundaries.size)
+  next_group = @group_after(group)
   if next_group == 0 { 2 * age } else { max(2 * age, @boundaries[next_group - 1]) }
 }
 

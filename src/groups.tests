@@ -94,6 +94,28 @@ test "a page in the last group stays there, though the boundaries have passed it
   expect groups.group_for(groups.extended_life(2, 3)) == 2
 }
 
+test "a given life is replaced only if it would hold an overdue page back" {
+  (group, life, age, revised) = each(
+    (1, 100, 100, 100),  // It isn't overdue yet.
+    (2, 100, 100, 100),  // Nor is this one, which goes down a group.
+    (0, 100, 101, 100),  // Its life selects a longer-lived group anyway.
+    (2, 500, 501, 500),  // There's no longer-lived group.
+    (1, 100, 101, 500),  // Its life would leave it where it is.
+    (2, 100, 101, 500),  // Its life would take it down a group.
+  )
+
+  tag = Tag {
+    address: 0,
+    group: u32(group),
+    written_at: 0,
+    predicted_life: life,
+    is_life_given: true,
+  }
+
+  groups = Groups { boundaries: [10, 500] }
+  expect groups.revised_life(tag, age) == revised
+}
+
 test "a longer life never selects a shorter-lived group" (seen: List<Life>, a: Life, b: Life) {
   var groups = Groups.new(each(1, 2, 6, 200))
   for life in seen {

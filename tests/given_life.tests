@@ -39,7 +39,7 @@ test "a life is for one page, and its range learns how long the page really live
   for address in 0..4 { expect drive.predicted_life(address) == 3 }
 
   drive.write(0, "x")
-  expect tag_of(drive, 0).predicted_life == 3
+  expect tag_of(drive, 0) is Tag { predicted_life: 3, is_life_given: false, .. }
 }
 
 test "a write with a life is refused for its first fault, and changes nothing" {
@@ -79,4 +79,14 @@ test "the lives that are given count toward the boundaries" {
   drive.write_with_life(0, "x", 127)
   drive.write_with_life(1, "x", 128)
   expect tag_of(drive, 0).group == 0 and tag_of(drive, 1).group == 1
+}
+
+test "a tag prints that its life was given, and says nothing of that otherwise" {
+  var drive = Drive.new(small)
+  drive.write(0, "x")
+  drive.write_with_life(0, "x", 9)
+  drive.write(1, "x")
+  expect "{tag_of(drive, 0)}"
+    == `Tag { address: 0, group: 0, written_at: 1, predicted_life: 9, is_life_given: true }`
+  expect "{tag_of(drive, 1)}" == `Tag { address: 1, group: 0, written_at: 2, predicted_life: 1 }`
 }
