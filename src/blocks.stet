@@ -85,7 +85,7 @@ pub fn Blocks.can_allocate(self, group: Size) -> Bool {
 
 // Returns the next page of a group's open block, and opens a free block if the group has none.
 pub fn Blocks.allocate(edit self, group: Size, now: Size) -> Size {
-  require @can_allocate(group)
+  proved require @can_allocate(group)
 
   spec chosen = result / old @pages_per_block
 
@@ -126,7 +126,8 @@ pub fn Blocks.allocate(edit self, group: Size, now: Size) -> Size {
 
 // Records that a page's address has been overwritten or trimmed.
 pub fn Blocks.mark_dead(edit self, page: Size, now: Size) {
-  require @states.get(page / @pages_per_block) is some(held) and held.dead_pages < held.used_pages
+  proved require @states.get(page / @pages_per_block) is some(held)
+    and held.dead_pages < held.used_pages
 
   claim never panics
   claim @live_pages() == (old self).live_pages() - 1
