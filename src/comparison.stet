@@ -2,6 +2,7 @@
 
 import ./counter { count_one }
 import ./drive { AccessError, Drive }
+import ./life { lasting }
 import ./options { Options, OptionsError }
 import ./report { Report }
 
@@ -53,6 +54,36 @@ pub fn Comparison.write(edit self, address: Int, contents: [u8]) fails AccessErr
 
   @drive.write(address, contents)
   @single_stream.write(address, [])
+}
+
+// Like `write`, but the page takes `life` as its prediction, on both drives.
+pub fn Comparison.write_with_life(edit self, address: Int, contents: [u8], life: Int)
+    fails AccessError {
+  claim never panics except [count_one]
+  claim terminates
+  claim if not 0 <= address < @drive.options.capacity {
+    fails :no_such_address(address)
+  } else if contents.size != @drive.options.page_size {
+    fails :wrong_page_size(contents.size)
+  } else if not 1 <= life <= lasting {
+    fails :impossible_life(life)
+  } else {
+    succeeds
+  }
+
+  claim if fails { identical(self, old self) } else { @drive.data_at(address) == contents }
+  claim if succeeds {
+    @drive.counts().host_writes == (old @drive).counts().host_writes + 1
+      and @drive.tag_at(address)?.predicted_life == life
+      and @single_stream.tag_at(address)?.predicted_life == life
+  }
+
+  claim every other: Int {
+    other == address or @drive.data_at(other) == (old @drive).data_at(other)
+  }
+
+  @drive.write_with_life(address, contents, life)
+  @single_stream.write_with_life(address, [], life)
 }
 
 // Trims both drives, and returns how many addresses held data. A trim that fails changes neither.

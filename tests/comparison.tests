@@ -30,6 +30,8 @@ test "a refused write reaches neither drive" {
   var comparison = Comparison.new(small)
   expect comparison.write(0, []) fails :wrong_page_size(0)
   expect comparison.write(40, "x") fails :no_such_address(40)
+  expect comparison.write_with_life(0, [], 1) fails :wrong_page_size(0)
+  expect comparison.write_with_life(0, "x", 0) fails :impossible_life(0)
   expect "{comparison.report()}" == """
                    host writes  copies  flash writes  erases  amplification
     single stream            0       0             0       0              -
@@ -73,4 +75,24 @@ test "cleaning doesn't copy a discarded page, on either drive" {
   expect comparison.report() == Report { grouped: counts, single_stream: counts }
   expect "{comparison.report()}".ends_with("\nGrouping made no difference to copying.{ending}")
   expect (comparison.drive.read(2) is none) == (discarded > 0)
+}
+
+test "a copied page keeps the life that it was given" {
+  // The short lives have been outlived, but there's no longer-lived group to move to.
+  first_life = each(100, 1)
+  options = Options { blocks: 4, capacity: 8, pages_per_block: 4, page_size: 1, groups: 1 }
+  var comparison = Comparison.new(options)
+  for address in 0..8 {
+    comparison.write_with_life(address, [u8(address)], first_life + address)
+  }
+
+  for address in [0, 1, 4, 5] { comparison.write(address, "x") }
+
+  counts = Counts { host_writes: 12, copies: 2, flash_writes: 14, erases: 1 }
+  expect comparison.report() == Report { grouped: counts, single_stream: counts }
+  for address in [2, 3] {
+    tag = comparison.drive.tag(address) else panic("it was written")
+    expect tag.predicted_life == first_life + address and tag.written_at == address
+    expect comparison.drive.read(address) == [u8(address)]
+  }
 }

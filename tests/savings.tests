@@ -1,6 +1,6 @@
 // Checks that grouping does its job, and costs little where it can't help.
 
-import flashstreams { Comparison, Options, Report }
+import flashstreams { AccessError, Comparison, Options, Report, lasting }
 import random
 import /demo/truck { Truck }
 
@@ -96,4 +96,30 @@ test "a host that trims and never overwrites has its two loops kept apart" {
   expect report.single_stream.copies == 609_010 and report.grouped.copies == 992
   expect comparison.drive.addresses_used() == 14_336
   expect "{report}".ends_with("(99.8%).\nTrims discarded 385,664 pages.")
+}
+
+// A database whose index pages share their address ranges with its records.
+fn run_database(write: fn(Int, Int) fails AccessError) {
+  for address in 0..14_336 { write(address, lasting) }
+  for tick in 0..200_000 {
+    write(8 * (tick % 1792), 4000)
+    write(2 * (tick % 7168) + 1, 20_000)
+  }
+}
+
+test "a database that gives lives has its index kept apart from its records" {
+  set_time_limit(120s)
+  (gives_lives, copies) = each((true, 5176), (false, 253_923))
+  var comparison = Comparison.new(Options { blocks: 256, capacity: 14_336, page_size: 0 })
+  run_database((address, life) => {
+    if gives_lives {
+      comparison.write_with_life(address, [], life)
+    } else {
+      comparison.write(address, [])
+    }
+  })
+
+  report = comparison.report()
+  expect report.grouped.host_writes == 414_336
+  expect report.single_stream.copies == 764_334 and report.grouped.copies == copies
 }
