@@ -91,39 +91,14 @@ pub fn Drive.read(self, address: Int) -> [u8]? fails AccessError {
 pub fn Drive.write(edit self, address: Int, contents: [u8]) fails AccessError uses nothing {
   claim never panics except [count_one]
   claim terminates
-  claim @copies - old @copies < @options.pages_per_block
   claim succeeds == (0 <= address < @options.capacity and contents.size == @options.page_size)
-  claim if fails { identical(self, old self) } else { @host_writes == old @host_writes + 1 }
-  claim @discarded == old @discarded
-  claim if succeeds { @data_at(address) == contents }
-  claim every other: Int {
-    other == address or @data_at(other) == (old self).data_at(other)
-  }
+  claim if fails { identical(self, old self) }
 
-  // The page is placed by the prediction that stood before it arrived. The same call may move the
-  // boundaries, and then copy it.
+  // The page is placed by the prediction that stood before it arrived.
   claim if succeeds {
-    @tag_at(address) is some(tag)
-      and tag.written_at == old @host_writes
-      and tag.predicted_life == (old self).predicted_life(address)
-      and not tag.is_life_given
-      and (tag.group == (old self).group_for(tag.predicted_life)
-        or (@copies > old @copies and tag.group == @group_for(tag.predicted_life)))
-  }
-
-  // All that the predictor learns is how long the page that's being replaced really lived.
-  claim Predictor.learn.calls.size == Int(succeeds and (old self).tag_at(address) is not none)
-  claim before Predictor.learn(_, learned, lived) {
-    learned == address and (old self).tag_at(address)?.written_at == old @host_writes - lived
-  }
-
-  claim @predictor.differs_only_at(old @predictor, address)
-
-  // Any other page that moves goes to the group that suits it now.
-  claim every other: Int {
-    other == address
-      or @streams.store.is_unmoved(old @streams.store, other)
-      or is_regrouped(other, old @streams.store, @streams.store, @boundaries(), @host_writes)
+    @has_written(old self, address, contents)
+      and @has_placed(old self, address, (old self).predicted_life(address), is_life_given: false)
+      and @has_learned(old self, address)
   }
 
   checked = @checked_write(address, contents)
@@ -131,11 +106,11 @@ pub fn Drive.write(edit self, address: Int, contents: [u8]) fails AccessError us
 }
 
 // Like `write`, but this one page takes `life` as its prediction, in place of its range's estimate.
+// Its copies keep that life, unless they've outlived it and it would stop them moving up a group.
 pub fn Drive.write_with_life(edit self, address: Int, contents: [u8], life: Int) fails AccessError
     uses nothing {
   claim never panics except [count_one]
   claim terminates
-  claim @copies - old @copies < @options.pages_per_block
   claim if not 0 <= address < @options.capacity {
     fails :no_such_address(address)
   } else if contents.size != @options.page_size {
@@ -146,36 +121,11 @@ pub fn Drive.write_with_life(edit self, address: Int, contents: [u8], life: Int)
     succeeds
   }
 
-  claim if fails { identical(self, old self) } else { @host_writes == old @host_writes + 1 }
-  claim @discarded == old @discarded
-  claim if succeeds { @data_at(address) == contents }
-  claim every other: Int {
-    other == address or @data_at(other) == (old self).data_at(other)
-  }
-
-  // The page is placed by its life. The same call may move the boundaries, and then copy it.
+  claim if fails { identical(self, old self) }
   claim if succeeds {
-    @tag_at(address) is some(tag)
-      and tag.written_at == old @host_writes
-      and tag.predicted_life == life
-      and tag.is_life_given
-      and (tag.group == (old self).group_for(tag.predicted_life)
-        or (@copies > old @copies and tag.group == @group_for(tag.predicted_life)))
-  }
-
-  // All that the predictor learns is how long the page that's being replaced really lived.
-  claim Predictor.learn.calls.size == Int(succeeds and (old self).tag_at(address) is not none)
-  claim before Predictor.learn(_, learned, lived) {
-    learned == address and (old self).tag_at(address)?.written_at == old @host_writes - lived
-  }
-
-  claim @predictor.differs_only_at(old @predictor, address)
-
-  // Any other page that moves goes to the group that suits it now.
-  claim every other: Int {
-    other == address
-      or @streams.store.is_unmoved(old @streams.store, other)
-      or is_regrouped(other, old @streams.store, @streams.store, @boundaries(), @host_writes)
+    @has_written(old self, address, contents)
+      and @has_placed(old self, address, life, is_life_given: true)
+      and @has_learned(old self, address)
   }
 
   checked = @checked_write(address, contents)
@@ -185,6 +135,19 @@ pub fn Drive.write_with_life(edit self, address: Int, contents: [u8], life: Int)
 
 // Carries out a write of either kind, once it has been checked.
 fn Drive.place(edit self, address: u32, contents: [u8], life: Life, is_life_given: Bool) {
+  proved require address < @options.capacity, contents.size == @options.page_size
+
+  claim never panics except [count_one]
+  claim @has_written(old self, address, contents)
+  claim @has_placed(old self, address, life, is_life_given)
+  claim @has_learned(old self, address)
+
+  // All that the predictor learns is how long the page that's being replaced really lived.
+  claim Predictor.learn.calls.size == Int((old self).tag_at(address) is not none)
+  claim before Predictor.learn(_, learned, lived) {
+    learned == address and (old self).tag_at(address)?.written_at == old @host_writes - lived
+  }
+
   now = @host_writes
   tag = @groups.assign(address, now, life, is_life_given)
   if @streams.store.tag_of(address) is some(replaced) {
@@ -201,6 +164,38 @@ fn Drive.place(edit self, address: u32, contents: [u8], life: Life, is_life_give
   if @streams.blocks.room <= @streams.blocks.reserve() {
     @copies += clean(edit @streams, edit @groups, @host_writes)
   }
+}
+
+// Whether the data and the counts are those of `prior` after one more write.
+spec fn Drive.has_written(self, prior: Drive, address: Int, contents: [u8]) -> Bool {
+  @host_writes == prior.host_writes + 1
+    and @copies - prior.copies < @options.pages_per_block
+    and @discarded == prior.discarded
+    and @data_at(address) == contents
+    and every other: Int { other == address or @data_at(other) == prior.data_at(other) }
+}
+
+// Whether a write has put its page in the group that `life` selects, and any other page that it
+// moved in the group that suits it now. The write may move the boundaries, and then copy its page.
+spec fn Drive.has_placed(self, prior: Drive, address: Int, life: Int, is_life_given: Bool) -> Bool {
+  @tag_at(address) is some(tag)
+    and tag.written_at == prior.host_writes
+    and tag.predicted_life == life
+    and tag.is_life_given == is_life_given
+    and (tag.group == prior.group_for(tag.predicted_life)
+      or (@copies > prior.copies and tag.group == @group_for(tag.predicted_life)))
+    and every other: Int {
+      other == address
+        or @streams.store.is_unmoved(prior.streams.store, other)
+        or is_regrouped(other, prior.streams.store, @streams.store, @boundaries(), @host_writes)
+    }
+}
+
+// Whether a write has taught only how long the page that it replaced really lived. This settles
+// every estimate without looking at a prediction, so a life that the host gives can't change one.
+spec fn Drive.has_learned(self, prior: Drive, address: Int) -> Bool {
+  replaced = prior.tag_at(address) else return identical(@predictor, prior.predictor)
+  @predictor.has_learned(prior.predictor, address, prior.host_writes - replaced.written_at)
 }
 
 // Discards the data at `count` addresses, starting at `first`, and returns how many of them held

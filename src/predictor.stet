@@ -49,12 +49,20 @@ pub spec fn Predictor.covers(self, capacity: Int) -> Bool {
 }
 
 // Whether every range has the estimate that it had before, apart from the one that holds `address`.
-pub spec fn Predictor.differs_only_at(self, before: Predictor, address: Int) -> Bool {
+spec fn Predictor.differs_only_at(self, before: Predictor, address: Int) -> Bool {
   @range_size == before.range_size
     and @estimates.size == before.estimates.size
     and every range, estimate in @estimates {
       range == address / @range_size or estimate == before.estimates[range]
     }
+}
+
+// Whether the estimates are exactly those of `before`, once it has learned one life.
+pub spec fn Predictor.has_learned(self, before: Predictor, address: Int, lived: Life) -> Bool {
+  range = address / @range_size
+  @differs_only_at(before, address)
+    and before.estimates.get(range) is some(estimate)
+    and @estimates[range] == blend(estimate, level_of(lived))
 }
 
 pub spec fn Predictor.is_same_range(self, address: Int, other: Int) -> Bool {
