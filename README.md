@@ -25,19 +25,20 @@ fn main() {
 ```
 
 A `Comparison` runs a drive beside a single-stream twin. If you don't need the report, use
-`Drive.new(options)`, which has the same `write` and `trim`. Once a trim has discarded a page, the
-report ends with a line that says how many.
+`Drive.new(options)`, which has the same `write`, `write_with_life` and `trim`. Once a trim has
+discarded a page, the report ends with a line that says how many.
 
 | A `Drive`'s call | What it does |
 |-|-|
 | `write(address, contents)` | Writes exactly one page. Fails for a bad address or size. |
+| `write_with_life(address, contents, life)` | The same, but this page takes `life` as its prediction. Also fails if that isn't from 1 to `lasting`. |
 | `read(address)` | Returns the page, or none if it was never written or has been trimmed. |
 | `trim(first, count)` | Discards the data at a run of addresses, and returns how many held any. Fails if the run isn't all on the drive, or the count is negative. |
 | `counts()` | Returns the host writes, copies, flash writes, erases and pages discarded so far. |
 | `addresses_used()` | Says how many addresses hold data now, without a search. |
 | `predicted_life(address)` | Says how many writes a page written there now should survive, or `lasting`. |
 | `group_for(life)`, `boundaries()` | Show how lives are grouped now. Group 0 is the shortest-lived. |
-| `tag(address)` | Returns a page's group, prediction and time of writing. |
+| `tag(address)` | Returns a page's group, prediction and time of writing, and whether the prediction is a life that you gave. |
 | `predictor_bytes()` | Returns the size of the prediction tables: at most 3,056 bytes by default. |
 
 | Option | Default | Meaning |
@@ -56,13 +57,15 @@ check a number from outside with `Count.of(n)`.
 
 - **Predicting.** A page's spare area says when it was written, so an overwrite or a trim reveals
   how long it lived. Each address range keeps a moving average of the logarithms of those lives. A
-  range that has seen no page die is predicted to last.
+  range that has seen no page die is predicted to last. If you know better, `write_with_life` says
+  how many writes one page will survive. Its range still learns only how long it really lived.
 - **Grouping.** The boundaries follow a fading histogram of recent predictions, which has two
   buckets for each doubling of a life. Each group gets a similar share of the pages being written,
   in whole buckets, and no group goes unused while another holds two buckets that are in use.
 - **Cleaning.** A write cleans at most one block. It prefers one with many dead pages that has
   stopped losing more. A live page there that has outlived its prediction is expected to live at
-  least as long again, and moves up a group or more.
+  least as long again, and moves up a group or more. That goes for a life that you gave too, unless
+  your life already selects a longer-lived group than the page is in, or the last group.
 
 ## What it saves
 
@@ -94,13 +97,16 @@ there's no life to predict, and the saving comes from the trims alone.
 
 A write took 35 to 175 ns there, with its cleaning and any trims, but with no data to move.
 
+Giving lives helps where one range mixes them. The database in tests/savings.tests keeps its index
+among its records. Its 414,336 writes cost 253,923 copies without lives, and 5,176 with them.
+
 Grouping isn't free on a small drive, or one near its `max_capacity()`, where each group's two blocks
 use up much of the spare room. On 96 blocks (`tmp/bench 96`) the truck still gains, but random writes
 cost 6.06 copies against 3.28. Use fewer groups on such a drive.
 
 ## What's proved
 
-These hold for every drive that the options allow, after any writes and trims.
+These hold for every drive that the options allow, after any trims and writes of either kind.
 
 **Your data**
 - A read returns what was last written to its address, unless that has been trimmed. A write, and
@@ -110,17 +116,19 @@ These hold for every drive that the options allow, after any writes and trims.
 - A trim leaves the data and the tag of every address outside its run as they were.
 - A trim fails only for a bad first address, a negative count or a run past the end, which are
   checked in that order, and then it changes nothing.
-- A write fails only for a bad address or size, and then it changes nothing.
+- A write fails only for a bad address, size or given life, and then it changes nothing.
+  `write_with_life` checks them in that order.
 - A write always finds room, keeps the chip's rules, and finishes after less than a block of copies.
 - Making a drive, reading, writing and trimming never panic, unless a count passes 2^56. Running out
   of the computer's memory isn't covered.
 - A drive is refused only if its flash is too large, or lacks two spare blocks for each group.
 
 **Where pages go**
-- A write gets the prediction that stood before it arrived, and the group that this selected then. If
-  the same call goes on to copy the page, it gets the group that the prediction selects by then.
+- A write gets exactly the life that you gave with it, or else the prediction that stood before it
+  arrived, and the group that this selected then. If the same call goes on to copy the page, it gets
+  the group that the prediction selects by then.
 - A write teaches the predictor only how long the page that it replaces really lived, and
-  changes no other range's estimate.
+  changes no other range's estimate. So a life that you give never changes an estimate.
 - A trim teaches the predictor once for each page that it discards, in rising order of address, the
   life that the page would have had if the next write had replaced it. A range in which it discards
   nothing keeps its estimate.
@@ -128,9 +136,10 @@ These hold for every drive that the options allow, after any writes and trims.
 - With any one set of boundaries, a longer predicted life never selects a shorter-lived group.
 - When the boundaries move, each bucket that's in use gets a group of its own, if there are enough
   groups.
-- A copied page that has outlived its prediction gets one that's greater than its age, and moves to a
-  longer-lived group, if there is one. Any other copy keeps its prediction. Either way, it goes to
-  the group that its prediction selects.
+- A copied page that has outlived its prediction moves to a longer-lived group, or stays in the last.
+  It keeps a life that you gave if that selects such a group, and otherwise gets a prediction that's
+  greater than its age. Any other copy keeps its prediction. Every copy goes to the group that its
+  prediction selects.
 - No block ever holds pages of two groups.
 
 **The report's counts**
@@ -156,5 +165,5 @@ These hold for every drive that the options allow, after any writes and trims.
   proved to choose a full block that has a dead page.
 - That a discarded page counts in that choice just as an overwritten one does.
 - How an estimate is worked out from the lives that were seen, and how much copying is saved.
-- That the histogram follows the recent predictions, that the boundaries keep moving, and how the
-  groups are shared out when there are more buckets in use than groups.
+- That the histogram follows the recent predictions and given lives, that the boundaries keep moving,
+  and how the groups are shared out when there are more buckets in use than groups.
