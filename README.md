@@ -106,7 +106,8 @@ cost 6.06 copies against 3.28. Use fewer groups on such a drive.
 
 ## What's proved
 
-These hold for every drive that the options allow, after any trims and writes of either kind.
+These hold for every drive that the options allow, after any trims and writes of either kind. Lives
+and ages are counted in your writes, and a longer-lived group is one with a higher number.
 
 **Your data**
 - A read returns what was last written to its address, unless that has been trimmed. A write, and
@@ -118,34 +119,37 @@ These hold for every drive that the options allow, after any trims and writes of
   checked in that order, and then it changes nothing.
 - A write fails only for a bad address, size or given life, and then it changes nothing.
   `write_with_life` checks them in that order.
-- A write always finds room, keeps the chip's rules, and finishes after less than a block of copies.
+- A write always finds room, and finishes after less than a block of copies.
+- A block's pages are written in order, and never again until the block has been erased.
 - Making a drive, reading, writing and trimming never panic, unless a count passes 2^56. Running out
   of the computer's memory isn't covered.
 - A drive is refused only if its flash is too large, or lacks two spare blocks for each group.
 
 **Where pages go**
-- A write gets exactly the life that you gave with it, or else the prediction that stood before it
-  arrived, and the group that this selected then. If the same call goes on to copy the page, it gets
-  the group that the prediction selects by then.
-- A write teaches the predictor only how long the page that it replaces really lived, and
-  changes no other range's estimate. So a life that you give never changes an estimate.
-- A trim teaches the predictor once for each page that it discards, in rising order of address, the
-  life that the page would have had if the next write had replaced it. A range in which it discards
-  nothing keeps its estimate.
-- A trim doesn't change the clock, the flash, the boundaries or the histogram.
+- A new page's prediction is the life that you gave, or else its range's estimate from before the
+  write.
+- A page that's written or copied goes to the group that its prediction selects at that moment.
 - With any one set of boundaries, a longer predicted life never selects a shorter-lived group.
-- When the boundaries move, each bucket that's in use gets a group of its own, if there are enough
-  groups.
-- A copied page that has outlived its prediction moves to a longer-lived group, or stays in the last.
-  It keeps a life that you gave if that selects such a group, and otherwise gets a prediction that's
-  greater than its age. Any other copy keeps its prediction. Every copy goes to the group that its
-  prediction selects.
+- When the boundaries move, each of the histogram's buckets that's in use gets a group of its own, if
+  there are enough groups.
+- A copied page that hasn't outlived its prediction keeps it.
+- A copied page that has outlived it moves to a longer-lived group, or stays in the last. It keeps a
+  life that you gave if that selects such a group, and otherwise gets a prediction that's greater
+  than its age.
 - No block ever holds pages of two groups.
+
+**What the drive learns**
+- A write teaches its range only how long the page that it replaces really lived, whatever life you
+  gave either page. It changes no other range's estimate.
+- Each page that a trim discards teaches its range once, in rising order of address, the life that
+  it would have had if the next write had replaced it. Every other range keeps its estimate.
+- A trim ages no page, writes and erases nothing, and doesn't change the boundaries or the histogram.
 
 **The report's counts**
 - Flash writes, as the chip counts them, equal host writes plus reported copies, on both sides of a
   report. Each successful write counts once.
-- Flash writes also equal the pages of the blocks that were erased, plus the pages in use now.
+- Flash writes also equal the pages of the blocks that were erased, plus the written pages that are
+  still on the flash, whether live or dead.
 - The twin has one group, and the drive's blocks, block size and capacity. It has had the same writes,
   to the same addresses and in the same order, and trims have discarded as many pages on it and left
   the same addresses empty.
@@ -153,8 +157,9 @@ These hold for every drive that the options allow, after any trims and writes of
   of what trims returned. `addresses_used()` is the number of addresses that hold data.
 
 **The predictor's memory**
-- `predictor_bytes()` is at most `2 * ranges + 8 * groups + 960`, whatever the drive's size. It counts
-  the estimates, the boundaries and the histogram, so a new table would have to be added to it.
+- `predictor_bytes()` is at most `2 * ranges + 8 * groups + 960`, whatever the drive's size. That's
+  the drive's own tally of its estimates, boundaries and histogram. It leaves out each page's tag,
+  which is kept on the flash.
 - Learning a life and moving the boundaries never allocate.
 
 ## What's only tested
@@ -165,5 +170,9 @@ These hold for every drive that the options allow, after any trims and writes of
   proved to choose a full block that has a dead page.
 - That a discarded page counts in that choice just as an overwritten one does.
 - How an estimate is worked out from the lives that were seen, and how much copying is saved.
+- That a life that you gave changes no estimate when its page is trimmed. It's proved to change none
+  when the page is written, copied or overwritten.
+- That a `Comparison` predicts and places pages just as a `Drive` on its own would. It's proved to
+  keep your data, and to count each write once.
 - That the histogram follows the recent predictions and given lives, that the boundaries keep moving,
   and how the groups are shared out when there are more buckets in use than groups.
