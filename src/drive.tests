@@ -116,3 +116,44 @@ test "the predictor learns the life of each page that dies, and nothing else" (s
     }
   }
 }
+
+test "each ordinary page takes the prediction of its sequence's first page" (seed: u32) {
+  pages_per_block = each(1, 3, 4)
+  blocks = 24 / pages_per_block + 8
+  options = Options { blocks, capacity: 24, pages_per_block, page_size: 0, groups: 4, ranges: 5 }
+  var drive = Drive.new(options), rng = random.new(seed), address = 0
+
+  // The tags that the pages of the latest sequence were written with.
+  var written = List<Tag>()
+  for _ in 0..200 {
+    var expected = List.filled_by(24, other => drive.predictor.predict(other))
+    next = written.last().map(tag => Int(tag.address) + 1)
+    has_room = written.size < pages_per_block
+    for other in 0..24 {
+      if has_room and next == other { expected[other] = written[0].predicted_life }
+      expect drive.predicted_life(other) == expected[other]
+    }
+
+    target = if rng.chance(0.8) { (address + 1) % 24 } else { rng.below(24) }
+    match rng.below(10) {
+      0 => _ = drive.trim(rng.between(max(address - 3, 0), address), 1)
+      1 => { expect drive.write(target, "x") fails :wrong_page_size(1) }
+      2 => {
+        expect drive.write_with_life(target, [], 0) fails :impossible_life(0)
+      }
+      3 => {
+        address = target
+        drive.write_with_life(address, [], rng.between(1, 100))
+        written.clear()
+      }
+      else => {
+        address = target
+        if not (has_room and next == address) { written.clear() }
+        drive.write(address, [])
+        tag = drive.tag(address) else panic("it was just written")
+        expect tag.predicted_life == expected[address]
+        written.push(tag)
+      }
+    }
+  }
+}

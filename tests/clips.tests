@@ -1,6 +1,7 @@
 // A camera writes each clip to consecutive addresses, and later replaces all of it.
 
-import flashstreams { Comparison, Options, Report }
+import flashstreams { Comparison, Drive, Options, Report }
+import random
 
 // Fills a drive, and then replaces 4,000 clips in no particular order.
 fn replace_clips(clip_pages: Int, does_trim: Bool) -> Report {
@@ -30,4 +31,40 @@ test "clips that nearly fill a block cost fewer copies than on a single stream" 
   report = replace_clips(50, does_trim: false)
   expect report.single_stream.copies == 170_094
   expect report.grouped.copies < 170_094
+}
+
+// Each of these block sizes divides the 64 writes between moves of the boundaries, so that no move
+// comes partway through a block.
+data Camera {
+  block_exponent: Int where 0 <= it <= 4,
+  blocks_per_clip: Int where 1 <= it <= 3,
+  clips: Int where 1 <= it <= 20,
+  groups: Int where 1 <= it <= 6,
+  ranges: Int where 1 <= it <= 100,
+}
+
+test "clips of whole blocks are never copied, even on a full drive" (camera: Camera, seed: u32) {
+  pages_per_block = 1 << camera.block_exponent
+  clip_pages = camera.blocks_per_clip * pages_per_block
+  options = Options {
+    blocks: camera.clips * camera.blocks_per_clip + 2 * camera.groups,
+    capacity: camera.clips * clip_pages,
+    pages_per_block,
+    page_size: 0,
+    groups: camera.groups,
+    ranges: camera.ranges,
+  }
+
+  var drive = Drive.new(options), rng = random.new(seed)
+  for _ in 0..150 {
+    if rng.chance(0.2) {
+      _ = drive.trim(clip_pages * rng.below(camera.clips), clip_pages)
+    }
+
+    first = clip_pages * rng.below(camera.clips)
+    for address in first..first + clip_pages { drive.write(address, []) }
+  }
+
+  expect drive.counts().erases > 0
+  expect drive.counts().copies == 0
 }
