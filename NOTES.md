@@ -18,18 +18,25 @@
 5. When cleaning finds that a page has outlived its prediction, it moves the page to a longer-lived
    group, if there is one.
 6. Flash writes equal my writes plus the reported copies, exactly, after any mix of writes and trims.
-7. The predictor's memory doesn't grow with the drive, or with the number of writes or trims.
+7. What the drive keeps for predicting doesn't grow with the drive, or with the number of writes or
+   trims.
 8. The boundaries never leave a group unused while another mixes lives that the histogram tells apart.
 9. What I trimmed is gone. Until I write that address again it reads as empty, and cleaning never
    copies the discarded page or brings back an older one.
 10. A trim leaves the data at every address outside its run as it was.
 11. A life that I give never changes any range's estimate.
 12. If I give no lives, the call that takes one makes no difference to my answers, counts or speed.
+13. Every page of a sequence is written with the same prediction, and no sequence is longer than a
+    block.
 
 ## Other rules that a user would notice
 - A page that's overwritten by the very next write has a life of 1. Copies don't count as time.
 - A page can be copied by the same call that wrote it. It keeps its prediction, but if that call also
   moved the boundaries, its group may change.
+- Reads, trims, cleaning and refused writes neither end a sequence nor change its prediction, even if
+  they discard or copy its pages.
+- Each page of a sequence teaches its own range, and counts toward the boundaries with the prediction
+  that it took. It goes to the group that this selects when the page is written.
 - A page has outlived its prediction once its age is greater than the prediction, and not equal.
 - A life that's exactly on a boundary belongs to the longer-lived group.
 - If there are more groups than buckets in use, the spare boundaries are all `lasting`. A group
@@ -41,9 +48,9 @@
 - Only an overwrite or a trim teaches a range, so its estimate doesn't rise while it's idle. A loop
   that stopped a million writes ago is still predicted its old life.
 - "Very little memory" is an amount that doesn't grow with the drive: two bytes for each address
-  range, and nothing for each page. A page's time of writing, prediction and group are in its spare
-  area on the flash, and `predictor_bytes()` leaves them out. So a real device would pay one
-  spare-area read for each page that's overwritten or discarded.
+  range, three numbers for the latest sequence, and nothing for each page. A page's time of writing,
+  prediction and group are in its spare area on the flash, and `predictor_bytes()` leaves them out.
+  So a real device would pay one spare-area read for each page that's overwritten or discarded.
 - A page that outlives its prediction moves when its block is next cleaned, and no sooner.
 - The baseline is this same drive with one group: the same flash, capacity, trims and choice of
   blocks to clean. So the report shows the effect of grouping alone.

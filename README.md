@@ -36,7 +36,7 @@ discarded a page, the report ends with a line that says how many.
 | `trim(first, count)` | Discards the data at a run of addresses, and returns how many held any. Fails if the run isn't all on the drive, or the count is negative. |
 | `counts()` | Returns the host writes, copies, flash writes, erases and pages discarded so far. |
 | `addresses_used()` | Says how many addresses hold data now, without a search. |
-| `predicted_life(address)` | Says how many writes a page written there now should survive, or `lasting`. |
+| `predicted_life(address)` | Returns the prediction that an ordinary write there would take now: how many writes its page should survive, or `lasting`. |
 | `group_for(life)`, `boundaries()` | Show how lives are grouped now. Group 0 is the shortest-lived. |
 | `tag(address)` | Returns a page's group, prediction and time of writing, and whether the prediction is a life that you gave. |
 | `predictor_bytes()` | Returns the size of the prediction tables: at most 3,056 bytes by default. |
@@ -59,6 +59,11 @@ check a number from outside with `Count.of(n)`.
   how long it lived. Each address range keeps a moving average of the logarithms of those lives. A
   range that has seen no page die is predicted to last. If you know better, `write_with_life` says
   how many writes one page will survive. Its range still learns only how long it really lived.
+- **Sequences.** Pages that are written one after another to consecutive addresses tend to die
+  together. So an ordinary `write` takes the prediction of a sequence's first page, even in another
+  range, if the write before it was ordinary too, went to the address just below, and left the
+  sequence with fewer pages than a block holds. Any other starts a new sequence, with its range's
+  estimate. A write that gives a life ends the sequence.
 - **Grouping.** The boundaries follow a fading histogram of recent predictions, which has two
   buckets for each doubling of a life. Each group gets a similar share of the pages being written,
   in whole buckets, and no group goes unused while another holds two buckets that are in use.
@@ -75,8 +80,8 @@ demo/ is a mine truck with two sensor loops, route updates and lasting records.
 ```text
                host writes   copies  flash writes  erases  amplification
 single stream      528,000  712,374     1,240,374  18,870           2.35
-by lifetime        528,000   84,805       612,805   9,070           1.16
-Grouping saved 627,569 copies (88.1%).
+by lifetime        528,000   83,773       611,773   9,053           1.16
+Grouping saved 628,601 copies (88.2%).
 ```
 
 `stet build bench/main.stet -o tmp/bench && tmp/bench` tries other patterns, on 4,096 blocks of which
@@ -98,7 +103,7 @@ there's no life to predict, and the saving comes from the trims alone.
 A write took 35 to 175 ns there, with its cleaning and any trims, but with no data to move.
 
 Giving lives helps where one range mixes them. The database in tests/savings.tests keeps its index
-among its records. Its 414,336 writes cost 253,923 copies without lives, and 5,176 with them.
+among its records. Its 414,336 writes cost 249,663 copies without lives, and 5,176 with them.
 
 Grouping isn't free on a small drive, or one near its `max_capacity()`, where each group's two blocks
 use up much of the spare room. On 96 blocks (`tmp/bench 96`) the truck still gains, but random writes

@@ -8,6 +8,7 @@ import ./life { Life, lasting }
 import ./options { Options, OptionsError }
 import ./predictor { Predictor }
 import ./report { Counts }
+import ./sequence { Sequence }
 import ./streams { Streams }
 
 // The boundaries move 16 times for each capacity's worth of writes, so that a burst that's small
@@ -37,6 +38,8 @@ pub type Drive {
   streams: Streams,
   predictor: Predictor,
   groups: Groups,
+  // The sequence that the latest write is in, unless that write gave a life.
+  sequence: Sequence? = none,
   // This is also the drive's clock.
   host_writes: Size = 0,
   copies: Size = 0,
@@ -102,10 +105,20 @@ pub fn Drive.write(edit self, address: Int, contents: [u8]) fails AccessError us
   }
 
   checked = @checked_write(address, contents)
-  @place(checked, contents, @predictor.predict(checked), is_life_given: false)
+  sequence = @sequence_after(checked)
+  @sequence = sequence
+  @place(checked, contents, sequence.life, is_life_given: false)
 }
 
-// Like `write`, but this one page takes `life` as its prediction, in place of its range's estimate.
+// The sequence that an ordinary write to this address would continue or start, with its page added.
+fn Drive.sequence_after(self, address: u32) -> Sequence {
+  proved require address < @options.capacity
+
+  @sequence?.continued(address, @options.pages_per_block)
+    else Sequence.new(address, @predictor.predict(address))
+}
+
+// Like `write`, but this one page takes `life` as its prediction, and it ends any sequence.
 // Its copies keep that life, unless they've outlived it and it would stop them moving up a group.
 pub fn Drive.write_with_life(edit self, address: Int, contents: [u8], life: Int) fails AccessError
     uses nothing {
@@ -130,6 +143,7 @@ pub fn Drive.write_with_life(edit self, address: Int, contents: [u8], life: Int)
 
   checked = @checked_write(address, contents)
   given = Life.of(life) else fail :impossible_life(life)
+  @sequence = none
   @place(checked, contents, given, is_life_given: true)
 }
 
@@ -247,7 +261,7 @@ pub fn Drive.trim(edit self, first: Int, count: Int) -> Size fails AccessError u
   }
 
   claim every address in 0..capacity {
-    @predicted_life(address) == prior.predicted_life(address)
+    @predictor.predict(address) == prior.predictor.predict(address)
       or any trimmed in first..first + count {
         prior.tag_at(trimmed) is not none and @predictor.is_same_range(address, trimmed)
       }
@@ -277,11 +291,12 @@ pub fn Drive.trim(edit self, first: Int, count: Int) -> Size fails AccessError u
   discarded
 }
 
-// The life that the next write would be given, if it were to this address.
+// The life that an ordinary write to this address would take now. That's its sequence's prediction
+// if it would continue one, and otherwise its range's estimate.
 pub fn Drive.predicted_life(self, address: Int) -> Life fails AccessError {
   claim never panics
 
-  @predictor.predict(@checked_address(address))
+  @sequence_after(@checked_address(address)).life
 }
 
 // The group that a predicted life selects now. Group 0 is the shortest-lived.

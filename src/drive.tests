@@ -112,7 +112,7 @@ test "the predictor learns the life of each page that dies, and nothing else" (s
     if written_at[written] is some(born) { plain.learn(written, now - born) }
     written_at[written] = now
     for address in 0..24 {
-      expect drive.predicted_life(address) == plain.predict(address)
+      expect drive.predictor.predict(address) == plain.predict(address)
     }
   }
 }

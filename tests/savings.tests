@@ -109,7 +109,7 @@ fn run_database(write: fn(Int, Int) fails AccessError) {
 
 test "a database that gives lives has its index kept apart from its records" {
   set_time_limit(120s)
-  (gives_lives, copies) = each((true, 5176), (false, 253_923))
+  (gives_lives, copies) = each((true, 5176), (false, 249_663))
   var comparison = Comparison.new(Options { blocks: 256, capacity: 14_336, page_size: 0 })
   run_database((address, life) => {
     if gives_lives {
