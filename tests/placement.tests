@@ -76,3 +76,16 @@ test "the predictor's memory is the same on a larger drive, and after writes" {
   for step in 0..500 { drive.write(step % 100, []) }
   expect drive.predictor_bytes() == 3056
 }
+
+test "a range is predicted its steady life exactly" {
+  set_time_limit(120s)
+  (earlier, steady) = each((100, 1000), (1, 2), (1000, 100))
+  var drive = Drive.new(Options { ..small, blocks: 20, capacity: 16, groups: 2 })
+  drive.write(0, [])
+  for life in List.filled(500, earlier) + List.filled(500, steady) {
+    for _ in 1..life { drive.write(15, []) }
+    drive.write(0, [])
+  }
+
+  expect drive.predicted_life(0) == steady
+}
