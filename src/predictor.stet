@@ -38,9 +38,21 @@ pub fn Predictor.learn(edit self, address: Size, lived: Life) {
   claim never panics
   claim @bytes() == (old self).bytes()
   claim never allocates
+  claim approaches((old self).estimate_at(address), @estimate_at(address), level_of(lived))
 
   edit estimate = @estimates[address / @range_size]
   estimate = u16(blend(estimate, level_of(lived)))
+}
+
+// Whether an estimate has come nearer to `seen` without passing it, or was there and has stayed.
+spec fn approaches(before: Int, after: Int, seen: Int) -> Bool {
+  before < after <= seen or seen <= after < before or (before == seen and after == seen)
+}
+
+spec fn Predictor.estimate_at(self, address: Size) -> Level {
+  require @covers(address + 1)
+
+  @estimates[address / @range_size]
 }
 
 // Whether each address below `capacity` has a range.
