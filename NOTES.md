@@ -28,6 +28,8 @@
 12. If I give no lives, the call that takes one makes no difference to my answers, counts or speed.
 13. Every page of a sequence is written with the same prediction, and no sequence is longer than a
     block.
+14. Each life that a range learns brings its estimate nearer to that life on the estimates' scale,
+    unless it's there already, and never takes it past.
 
 ## Other rules that a user would notice
 - A page that's overwritten by the very next write has a life of 1. Copies don't count as time.
@@ -45,6 +47,10 @@
   prediction selects today. If the boundaries have risen, that can be a lower-numbered group.
 - Groups get similar shares of the writes, and not lives that are alike. So when predictions are
   widely spread, a light sensor loop can share a group with pages that live 40 times as long.
+- The estimates' scale has 256 steps for each doubling of a life. A range's first life becomes its
+  estimate, and each later one moves it an eighth of the way, rounded down but at least one step. So a
+  steady life of up to 512 ends up predicted exactly, and a longer one may be rounded down by less
+  than one part in 256, as 1,001 is to 1,000.
 - Only an overwrite or a trim teaches a range, so its estimate doesn't rise while it's idle. A loop
   that stopped a million writes ago is still predicted its old life.
 - "Very little memory" is an amount that doesn't grow with the drive: two bytes for each address

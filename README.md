@@ -80,8 +80,8 @@ demo/ is a mine truck with two sensor loops, route updates and lasting records.
 ```text
                host writes   copies  flash writes  erases  amplification
 single stream      528,000  712,374     1,240,374  18,870           2.35
-by lifetime        528,000   83,773       611,773   9,053           1.16
-Grouping saved 628,601 copies (88.2%).
+by lifetime        528,000   86,047       614,047   9,089           1.16
+Grouping saved 626,327 copies (87.9%).
 ```
 
 `stet build bench/main.stet -o tmp/bench && tmp/bench` tries other patterns, on 4,096 blocks of which
@@ -91,10 +91,10 @@ an eighth are spare. These are its copies for each host write:
 |-|-:|-:|
 | The truck | 1.68 | 0.17 |
 | The truck, with its layout moved three times | 1.96 | 0.23 |
-| Nine writes in ten go to the first tenth of the addresses | 3.62 | 1.04 |
+| Nine writes in ten go to the first tenth of the addresses | 3.62 | 1.03 |
 | The same, with the hot addresses scattered among the cold | 3.75 | 1.22 |
-| Uniformly random | 2.96 | 2.99 |
-| Deleted clips, without trims | 1.90 | 2.10 |
+| Uniformly random | 2.96 | 2.98 |
+| Deleted clips, without trims | 1.90 | 1.83 |
 | The same clips, with trims | 0.22 | 0.22 |
 
 The clips have 10 pages each, in a file system that's 60% full. They're deleted in random order, so
@@ -103,11 +103,11 @@ there's no life to predict, and the saving comes from the trims alone.
 A write took 35 to 175 ns there, with its cleaning and any trims, but with no data to move.
 
 Giving lives helps where one range mixes them. The database in tests/savings.tests keeps its index
-among its records. Its 414,336 writes cost 249,663 copies without lives, and 5,176 with them.
+among its records. Its 414,336 writes cost 256,188 copies without lives, and 5,176 with them.
 
 Grouping isn't free on a small drive, or one near its `max_capacity()`, where each group's two blocks
 use up much of the spare room. On 96 blocks (`tmp/bench 96`) the truck still gains, but random writes
-cost 6.06 copies against 3.28. Use fewer groups on such a drive.
+cost 6.07 copies against 3.28. Use fewer groups on such a drive.
 
 ## What's proved
 
@@ -148,6 +148,8 @@ and ages are counted in your writes, and a longer-lived group is one with a high
   gave either page. It changes no other range's estimate.
 - Each page that a trim discards teaches its range once, in rising order of address, the life that
   it would have had if the next write had replaced it. Every other range keeps its estimate.
+- Each life that a range learns brings its estimate nearer to that life on the estimates' logarithmic
+  scale, unless it's there already, and never takes it past.
 - A trim ages no page, writes and erases nothing, and doesn't change the boundaries or the histogram.
 
 **The report's counts**
@@ -174,7 +176,8 @@ and ages are counted in your writes, and a longer-lived group is one with a high
 - That cleaning chooses the best block, which is tested against a search of every block. It's only
   proved to choose a full block that has a dead page.
 - That a discarded page counts in that choice just as an overwritten one does.
-- How an estimate is worked out from the lives that were seen, and how much copying is saved.
+- How far each life moves an estimate, and that the estimates' scale loses less than one part in 256.
+- How much copying is saved, on whole clips or any other pattern.
 - That a life that you gave changes no estimate when its page is trimmed. It's proved to change none
   when the page is written, copied or overwritten.
 - That a `Comparison` predicts and places pages just as a `Drive` on its own would. It's proved to

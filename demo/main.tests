@@ -11,7 +11,7 @@ test "the demo prints the report that README.md shows" {
   expect report == """
                    host writes   copies  flash writes  erases  amplification
     single stream      528,000  712,374     1,240,374  18,870           2.35
-    by lifetime        528,000   83,773       611,773   9,053           1.16
-    Grouping saved 628,601 copies (88.2%).
+    by lifetime        528,000   86,047       614,047   9,089           1.16
+    Grouping saved 626,327 copies (87.9%).
     """
 }

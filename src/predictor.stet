@@ -6,7 +6,8 @@
 import ./flash { Count }
 import ./life { Level, Life, lasting, lasting_level, level_of, life_at }
 
-// Each life that's seen moves its range's estimate an eighth of the way toward it.
+// Each life that's seen moves its range's estimate an eighth of the way toward it, or one level if
+// that would round down to none.
 const smoothing = 8
 
 type Estimate = u16 where it <= lasting_level
@@ -85,5 +86,9 @@ pub fn Predictor.bytes(self) -> Int { 2 * @estimates.size }
 
 fn blend(estimate: Level, seen: Level) -> Level {
   // `lasting` was a guess and not evidence, so the first life that's seen replaces it.
-  if estimate == lasting_level { seen } else { estimate + (seen - estimate) / smoothing }
+  if estimate == lasting_level { return seen }
+
+  gap = seen - estimate
+  step = if gap.abs() < smoothing { gap.sign() } else { gap / smoothing }
+  estimate + step
 }

@@ -12,6 +12,17 @@ test "an estimate follows a change in either direction" {
   expect (predictor.predict(0) - after).abs() <= after * 3 / 100
 }
 
+test "an estimate moves an eighth of the way to a life, and at least one level" {
+  (gap, step) = each((0, 0), (1, 1), (7, 1), (8, 1), (15, 1), (16, 2))
+  direction = each(1, -1)
+
+  // From 256 to 512, each life has a level of its own.
+  var predictor = Predictor.new(1, 1)
+  predictor.learn(0, 300)
+  predictor.learn(0, 300 + direction * gap)
+  expect predictor.predict(0) == 300 + direction * step
+}
+
 test "one very long life doesn't swamp an estimate" {
   var predictor = Predictor.new(1, 1)
   predictor.learn(0, 128)

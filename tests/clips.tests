@@ -30,7 +30,14 @@ test "clips that nearly fill a block cost fewer copies than on a single stream" 
   set_time_limit(120s)
   report = replace_clips(50, does_trim: false)
   expect report.single_stream.copies == 170_094
-  expect report.grouped.copies < 170_094
+  expect report.grouped.copies == 158_654
+}
+
+test "short clips can still cost more copies than on a single stream" {
+  set_time_limit(120s)
+  report = replace_clips(16, does_trim: false)
+  expect report.single_stream.copies == 104_480
+  expect report.grouped.copies == 123_056
 }
 
 // Each of these block sizes divides the 64 writes between moves of the boundaries, so that no move

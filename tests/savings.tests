@@ -93,7 +93,7 @@ test "a host that trims and never overwrites has its two loops kept apart" {
   }
 
   report = comparison.report()
-  expect report.single_stream.copies == 609_010 and report.grouped.copies == 992
+  expect report.single_stream.copies == 609_010 and report.grouped.copies == 928
   expect comparison.drive.addresses_used() == 14_336
   expect "{report}".ends_with("(99.8%).\nTrims discarded 385,664 pages.")
 }
@@ -109,7 +109,7 @@ fn run_database(write: fn(Int, Int) fails AccessError) {
 
 test "a database that gives lives has its index kept apart from its records" {
   set_time_limit(120s)
-  (gives_lives, copies) = each((true, 5176), (false, 249_663))
+  (gives_lives, copies) = each((true, 5176), (false, 256_188))
   var comparison = Comparison.new(Options { blocks: 256, capacity: 14_336, page_size: 0 })
   run_database((address, life) => {
     if gives_lives {
