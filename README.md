@@ -131,8 +131,11 @@ and ages are counted in your writes, and a longer-lived group is one with a high
 - A drive is refused only if its flash is too large, or lacks two spare blocks for each group.
 
 **Where pages go**
-- A new page's prediction is the life that you gave, or else its range's estimate from before the
-  write.
+- A new page's prediction is the life that you gave, or else what `predicted_life` said before the
+  write. That's its sequence's prediction if it continues one, and otherwise its range's estimate.
+- A sequence continues and ends just as "How it works" says. All of its pages are written with the
+  same prediction, and it's never longer than a block. Reads, trims, cleaning and refused writes
+  leave it as it was.
 - A page that's written or copied goes to the group that its prediction selects at that moment.
 - With any one set of boundaries, a longer predicted life never selects a shorter-lived group.
 - When the boundaries move, each of the histogram's buckets that's in use gets a group of its own, if
@@ -165,8 +168,8 @@ and ages are counted in your writes, and a longer-lived group is one with a high
 
 **The predictor's memory**
 - `predictor_bytes()` is at most `2 * ranges + 8 * groups + 960`, whatever the drive's size. That's
-  the drive's own tally of its estimates, boundaries and histogram. It leaves out each page's tag,
-  which is kept on the flash.
+  the drive's own tally of its estimates, boundaries and histogram. It leaves out the three
+  numbers that describe the latest sequence, and each page's tag, which is kept on the flash.
 - Learning a life and moving the boundaries never allocate.
 
 ## What's only tested

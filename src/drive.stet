@@ -50,6 +50,7 @@ pub type Drive {
   claim @predictor.bytes() <= 2 * @options.ranges
   claim @groups.boundaries.size == @options.groups - 1
   claim @streams.has_shape(@options) and @predictor.covers(@options.capacity)
+  claim if @sequence is some(sequence) { sequence.pages <= @options.pages_per_block }
   // The next write will find room, and so will any cleaning that it causes.
   claim @options.is_workable()
   claim @streams.blocks.room > @streams.blocks.reserve() and @streams.unmarked_pages() <= 0
@@ -65,6 +66,7 @@ pub fn Drive.new(options: Options) -> Drive fails OptionsError {
     result.options == options and result.counts().flash_writes == 0 and result.discarded == 0
   }
 
+  claim if succeeds { result.sequence is none }
   claim if succeeds {
     every address: Int { result.data_at(address) is none }
   }
@@ -104,6 +106,8 @@ pub fn Drive.write(edit self, address: Int, contents: [u8]) fails AccessError us
       and @has_learned(old self, address)
   }
 
+  claim if succeeds { @has_sequenced(old self, address) }
+
   checked = @checked_write(address, contents)
   sequence = @sequence_after(checked)
   @sequence = sequence
@@ -139,6 +143,7 @@ pub fn Drive.write_with_life(edit self, address: Int, contents: [u8], life: Int)
     @has_written(old self, address, contents)
       and @has_placed(old self, address, life, is_life_given: true)
       and @has_learned(old self, address)
+      and @sequence is none
   }
 
   checked = @checked_write(address, contents)
@@ -205,6 +210,24 @@ spec fn Drive.has_placed(self, prior: Drive, address: Int, life: Int, is_life_gi
     }
 }
 
+// Whether an ordinary write has continued the sequence of `prior` if it should, and otherwise
+// started one with its range's estimate. Either way, its page has that sequence's prediction.
+spec fn Drive.has_sequenced(self, prior: Drive, address: Int) -> Bool {
+  require 0 <= address < prior.options.capacity
+
+  sequence = @sequence else return false
+  if sequence.last_address != address { return false }
+  if @tag_at(address)?.predicted_life != sequence.life { return false }
+
+  if prior.sequence is some(earlier)
+      and earlier.last_address == address - 1
+      and earlier.pages < @options.pages_per_block {
+    sequence.pages == earlier.pages + 1 and sequence.life == earlier.life
+  } else {
+    sequence.pages == 1 and sequence.life == prior.predictor.predict(address)
+  }
+}
+
 // Whether a write has taught only how long the page that it replaced really lived. This settles
 // every estimate without looking at a prediction, so a life that the host gives can't change one.
 spec fn Drive.has_learned(self, prior: Drive, address: Int) -> Bool {
@@ -250,7 +273,7 @@ pub fn Drive.trim(edit self, first: Int, count: Int) -> Size fails AccessError u
   // A trim isn't a write.
   claim @host_writes == prior.host_writes and @copies == prior.copies
   claim identical(@streams.store.flash, prior.streams.store.flash)
-  claim identical(@groups, prior.groups)
+  claim identical(@groups, prior.groups) and @sequence == prior.sequence
 
   // Each discarded page teaches its life once, in rising order of address.
   claim Predictor.learn.calls.size == @discarded - prior.discarded
