@@ -20,7 +20,8 @@
 6. Flash writes equal my writes plus the reported copies, exactly, after any mix of writes and trims.
 7. What the drive keeps for predicting doesn't grow with the drive, or with the number of writes or
    trims.
-8. The boundaries never leave a group unused while another mixes lives that the histogram tells apart.
+8. Each time that the boundaries move, they leave no group unused while another mixes lives that the
+   histogram tells apart. That needn't hold between moves.
 9. What I trimmed is gone. Until I write that address again it reads as empty, and cleaning never
    copies the discarded page or brings back an older one.
 10. A trim leaves the data at every address outside its run as it was.

@@ -66,7 +66,12 @@ check a number from outside with `Count.of(n)`.
   estimate. A write that gives a life ends the sequence.
 - **Grouping.** The boundaries follow a fading histogram of recent predictions, which has two
   buckets for each doubling of a life. Each group gets a similar share of the pages being written,
-  in whole buckets, and no group goes unused while another holds two buckets that are in use.
+  in whole buckets. Each time that the boundaries move, they leave no group unused while another
+  holds two buckets that are in use.
+- **When the boundaries move.** They all start at `lasting`, and move after every `capacity / 16` of
+  your writes, rounded down, or every 64 if that's more. Copies, trims and refused writes don't count.
+  Until the next move, unlike lives can share a group while others are unused. With a capacity of
+  14,336, lives of 2 and 200 share one until write 896.
 - **Cleaning.** A write cleans at most one block. It prefers one with many dead pages that has
   stopped losing more. A live page there that has outlived its prediction is expected to live at
   least as long again, and moves up a group or more. That goes for a life that you gave too, unless
@@ -138,6 +143,7 @@ and ages are counted in your writes, and a longer-lived group is one with a high
   leave it as it was.
 - A page that's written or copied goes to the group that its prediction selects at that moment.
 - With any one set of boundaries, a longer predicted life never selects a shorter-lived group.
+- The boundaries move at the writes that "How it works" gives, and at no others.
 - When the boundaries move, each of the histogram's buckets that's in use gets a group of its own, if
   there are enough groups.
 - A copied page that hasn't outlived its prediction keeps it.
@@ -185,5 +191,5 @@ and ages are counted in your writes, and a longer-lived group is one with a high
   when the page is written, copied or overwritten.
 - That a `Comparison` predicts and places pages just as a `Drive` on its own would. It's proved to
   keep your data, and to count each write once.
-- That the histogram follows the recent predictions and given lives, that the boundaries keep moving,
-  and how the groups are shared out when there are more buckets in use than groups.
+- That the histogram follows the recent predictions and given lives, and how the groups are shared
+  out when there are more buckets in use than groups.

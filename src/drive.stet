@@ -167,6 +167,13 @@ fn Drive.place(edit self, address: u32, contents: [u8], life: Life, is_life_give
     learned == address and (old self).tag_at(address)?.written_at == old @host_writes - lived
   }
 
+  // The boundaries move when README.md says that they do, and at no other time.
+  claim if @host_writes % max(@options.capacity / 16, 64) == 0 {
+    Groups.adapt.calls.size == 1
+  } else {
+    @boundaries() == (old self).boundaries()
+  }
+
   now = @host_writes
   tag = @groups.assign(address, now, life, is_life_given)
   if @streams.store.tag_of(address) is some(replaced) {

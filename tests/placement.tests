@@ -1,4 +1,4 @@
-import flashstreams { Drive, Options, Tag, lasting }
+import flashstreams { Comparison, Drive, Options, Tag, lasting }
 import random
 
 const small = Options {
@@ -88,4 +88,16 @@ test "a range is predicted its steady life exactly" {
   }
 
   expect drive.predicted_life(0) == steady
+}
+
+test "unlike lives share a group until the boundaries next move" {
+  var comparison = Comparison.new(Options { blocks: 256, capacity: 14_336, page_size: 0 })
+  for tick in 0..448 {
+    for address in [0, 1000 + tick % 100] {
+      expect comparison.drive.boundaries() == [lasting; 5]
+      comparison.write(address, [])
+    }
+  }
+
+  expect comparison.drive.boundaries() == [3, 256, lasting, lasting, lasting]
 }
