@@ -89,6 +89,10 @@ by lifetime        528,000   86,047       614,047   9,089           1.16
 Grouping saved 626,327 copies (87.9%).
 ```
 
+The single stream here isn't the best that one could be. It chooses blocks to clean just as the grouped
+drive does, and one that cleans the emptiest block often copies less. On the database below, that
+would be 538,024 copies and not 764,334, so grouping without lives would save 52% and not 66%.
+
 `stet build bench/main.stet -o tmp/bench && tmp/bench` tries other patterns, on 4,096 blocks of which
 an eighth are spare. These are its copies for each host write:
 
@@ -108,7 +112,8 @@ there's no life to predict, and the saving comes from the trims alone.
 A write took 35 to 175 ns there, with its cleaning and any trims, but with no data to move.
 
 Giving lives helps where one range mixes them. The database in tests/savings.tests keeps its index
-among its records. Its 414,336 writes cost 256,188 copies without lives, and 5,176 with them.
+among its records. Its 414,336 writes cost the grouped drive 256,188 copies without lives, and 5,176
+with them.
 
 Grouping isn't free on a small drive, or one near its `max_capacity()`, where each group's two blocks
 use up much of the spare room. On 96 blocks (`tmp/bench 96`) the truck still gains, but random writes
