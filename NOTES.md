@@ -1,11 +1,7 @@
 # Notes
 
 ## Open questions about the spec
-1. Should a page that has outlived the life that I gave still move up? The request for given lives
-   says that a copy keeps its life and goes to the group that this selects, but rule 5 and SPEC.md
-   move such a page to a longer-lived group. Where both can't hold, rule 5 wins for now: the page
-   gets a longer prediction, as any other would. Otherwise a life that's too short would keep it
-   among short-lived pages, to be copied again and again.
+None.
 
 ## Rules that must always hold
 1. I read back what I last wrote to an address, unless I've trimmed it since, however wrong the
@@ -16,7 +12,8 @@
    gave with the write.
 4. A longer predicted life never selects a shorter-lived group.
 5. When cleaning finds that a page has outlived its prediction, it moves the page to a longer-lived
-   group, if there is one.
+   group, if there is one. This wins over a life that I gave, and a higher group number is enough to
+   count as moving up.
 6. Flash writes equal my writes plus the reported copies, exactly, after any mix of writes and trims.
 7. What the drive keeps for predicting doesn't grow with the drive, or with the number of writes or
    trims.
