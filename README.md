@@ -107,13 +107,29 @@ an eighth are spare. These are its copies for each host write:
 | The same clips, with trims | 0.22 | 0.22 |
 
 The clips have 10 pages each, in a file system that's 60% full. They're deleted in random order, so
-there's no life to predict, and the saving comes from the trims alone.
+there's no life to predict, and nearly all of the saving comes from the trims.
 
 A write took 35 to 175 ns there, with its cleaning and any trims, but with no data to move.
 
 Giving lives helps where one range mixes them. The database in tests/savings.tests keeps its index
 among its records. Its 414,336 writes cost the grouped drive 256,188 copies without lives, and 5,176
 with them.
+
+Sequences help where clips are written and replaced whole. tests/clips.tests fills a drive of 256
+blocks and 14,336 addresses, and replaces 4,000 clips at random. These are its copies:
+
+| Pages in a clip | Single stream | By lifetime |
+|-:|-:|-:|
+| 64 | 0 | 0 |
+| 50 | 170,094 | 158,654 |
+| 16 | 104,480 | 123,056 |
+
+The drive can't know where a clip ends, so this has limits:
+- Other writes in the middle of a clip break its sequence.
+- Short clips that are replaced at random can still cost more than on a single stream.
+- If the boundaries move partway through a clip, its later pages can go to another group. With a
+  capacity of 14,272, the 64-page clips cost 95,083 copies against none. A capacity that's a multiple
+  of 1,024 keeps the moves between such clips.
 
 Grouping isn't free on a small drive, or one near its `max_capacity()`, where each group's two blocks
 use up much of the spare room. On 96 blocks (`tmp/bench 96`) the truck still gains, but random writes

@@ -1,15 +1,15 @@
 // A camera writes each clip to consecutive addresses, and later replaces all of it.
 
-import flashstreams { Comparison, Drive, Options, Report }
+import flashstreams { Comparison, Count, Drive, Options, Report }
 import random
 
 // Fills a drive, and then replaces 4,000 clips in no particular order.
-fn replace_clips(clip_pages: Int, does_trim: Bool) -> Report {
-  var comparison = Comparison.new(Options { blocks: 256, capacity: 14_336, page_size: 0 }), roll = 1
-  for address in 0..14_336 { comparison.write(address, []) }
+fn replace_clips(clip_pages: Int, does_trim: Bool, capacity: Count = 14_336) -> Report {
+  var comparison = Comparison.new(Options { blocks: 256, capacity, page_size: 0 }), roll = 1
+  for address in 0..capacity { comparison.write(address, []) }
   for _ in 0..4000 {
     roll = 75 * roll % 65_537
-    first = clip_pages * (roll % (14_336 / clip_pages))
+    first = clip_pages * (roll % (capacity / clip_pages))
     if does_trim { _ = comparison.trim(first, clip_pages) }
     for address in first..first + clip_pages { comparison.write(address, []) }
   }
@@ -38,6 +38,14 @@ test "short clips can still cost more copies than on a single stream" {
   report = replace_clips(16, does_trim: false)
   expect report.single_stream.copies == 104_480
   expect report.grouped.copies == 123_056
+}
+
+// This is the open question in NOTES.md.
+test "clips that fill a block are still copied if the boundaries move partway through them" {
+  set_time_limit(120s)
+  report = replace_clips(64, does_trim: false, capacity: 14_272)
+  expect report.single_stream.copies == 0
+  expect report.grouped.copies == 95_083
 }
 
 // Each of these block sizes divides the 64 writes between moves of the boundaries, so that no move
