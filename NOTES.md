@@ -1,12 +1,5 @@
 # Notes
 
-## Open questions about the spec
-1. Should a sequence stay in its first page's group when the boundaries move partway through it? As
-   asked, each page goes to the group that the prediction selects now. So a move can split a clip,
-   and later clips in those two groups then straddle blocks. On 256 blocks, 64-page clips cost no
-   copies at a capacity of 14,336, where each move falls between clips. At 14,272 they cost 95,083,
-   and the single stream still makes none.
-
 ## Rules that must always hold
 1. I read back what I last wrote to an address, unless I've trimmed it since, however wrong the
    predictions were.

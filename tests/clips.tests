@@ -40,7 +40,7 @@ test "short clips can still cost more copies than on a single stream" {
   expect report.grouped.copies == 123_056
 }
 
-// This is the open question in NOTES.md.
+// A sequence keeps its first page's prediction, but not its group. README.md gives this limit.
 test "clips that fill a block are still copied if the boundaries move partway through them" {
   set_time_limit(120s)
   report = replace_clips(64, does_trim: false, capacity: 14_272)
