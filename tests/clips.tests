@@ -1,11 +1,12 @@
 // A camera writes each clip to consecutive addresses, and later replaces all of it.
 
-import flashstreams { Comparison, Count, Drive, Options, Report }
+import flashstreams { Count, Drive, Options, Report }
 import random
+import ./helpers { large_capacity, large_comparison }
 
 // Fills a drive, and then replaces 4,000 clips in no particular order.
-fn replace_clips(clip_pages: Int, does_trim: Bool, capacity: Count = 14_336) -> Report {
-  var comparison = Comparison.new(Options { blocks: 256, capacity, page_size: 0 }), roll = 1
+fn replace_clips(clip_pages: Int, does_trim: Bool, capacity: Count = large_capacity) -> Report {
+  var comparison = large_comparison(capacity), roll = 1
   for address in 0..capacity { comparison.write(address, []) }
   for _ in 0..4000 {
     roll = 75 * roll % 65_537

@@ -1,12 +1,20 @@
 import flashstreams { Comparison, Counts, Drive, Options, Report }
 import random
+import ./helpers { tag_of }
 
-const small = Options { blocks: 16, capacity: 40, pages_per_block: 4, page_size: 1, groups: 3 }
+const three_groups = Options {
+  blocks: 16,
+  capacity: 40,
+  pages_per_block: 4,
+  page_size: 1,
+  groups: 3,
+}
 
 test "the report agrees with two drives that are run separately" (seed: u32) {
   trim_chance = each(0.0, 0.1)
-  var comparison = Comparison.new(small), rng = random.new(seed)
-  var grouped = Drive.new(small), single_stream = Drive.new(Options { ..small, groups: 1 })
+  var comparison = Comparison.new(three_groups), rng = random.new(seed)
+  var grouped = Drive.new(three_groups)
+  var single_stream = Drive.new(Options { ..three_groups, groups: 1 })
   for step in 0..250 {
     address = rng.below(40)
     comparison.write(address, [u8(step)])
@@ -27,7 +35,7 @@ test "the report agrees with two drives that are run separately" (seed: u32) {
 }
 
 test "a refused write reaches neither drive" {
-  var comparison = Comparison.new(small)
+  var comparison = Comparison.new(three_groups)
   expect comparison.write(0, []) fails :wrong_page_size(0)
   expect comparison.write(40, "x") fails :no_such_address(40)
   expect comparison.write_with_life(0, [], 1) fails :wrong_page_size(0)
@@ -41,7 +49,7 @@ test "a refused write reaches neither drive" {
 }
 
 test "a refused trim reaches neither drive" {
-  var comparison = Comparison.new(small)
+  var comparison = Comparison.new(three_groups)
   comparison.write(39, "x")
   before = comparison.report()
   expect comparison.trim(39, 2) fails :no_such_address(40)
@@ -91,7 +99,7 @@ test "a copied page keeps the life that it was given" {
   counts = Counts { host_writes: 12, copies: 2, flash_writes: 14, erases: 1 }
   expect comparison.report() == Report { grouped: counts, single_stream: counts }
   for address in [2, 3] {
-    tag = comparison.drive.tag(address) else panic("it was written")
+    tag = tag_of(comparison.drive, address)
     expect tag.predicted_life == first_life + address and tag.written_at == address
     expect comparison.drive.read(address) == [u8(address)]
   }

@@ -1,19 +1,8 @@
-import flashstreams { Counts, Drive, Options, Tag, lasting }
-
-// Its ranges are 0 to 3, 4 to 7, 8 to 11 and 12 to 15.
-const small = Options {
-  blocks: 20,
-  capacity: 16,
-  pages_per_block: 4,
-  page_size: 1,
-  groups: 2,
-  ranges: 4,
-}
-
-fn tag_of(drive: Drive, address: Int) -> Tag { drive.tag(address) else panic("it was written") }
+import flashstreams { Counts, Drive, Tag, lasting }
+import ./helpers { expect_unchanged, filled_drive, small_with_data, tag_of }
 
 test "a page takes the life that it's given, and the group that this selects" {
-  var drive = Drive.new(small)
+  var drive = Drive.new(small_with_data)
   drive.write_with_life(0, [0], 1001)
   drive.write_with_life(1, [1], lasting)
   drive.write(2, [2])
@@ -30,7 +19,7 @@ test "a page takes the life that it's given, and the group that this selects" {
 }
 
 test "a life is for one page, and its range learns how long the page really lived" {
-  var drive = Drive.new(small)
+  var drive = Drive.new(small_with_data)
   drive.write_with_life(0, "x", 1000)
   drive.write(8, "x")
   drive.write(9, "x")
@@ -53,21 +42,15 @@ test "a write with a life is refused for its first fault, and changes nothing" {
     (5, "n", Int.min_value(), "a page can't have a life of -9223372036854775808"),
   )
 
-  var drive = Drive.new(small), refusal = ""
-  for address in 0..16 { drive.write(address, [u8(address)]) }
-  before = copy drive
+  before = filled_drive(small_with_data)
+  var drive = copy before, refusal = ""
   drive.write_with_life(written, contents, life) catch e { refusal = "{e}" }
   expect refusal == message
-
-  expect drive.counts() == before.counts()
-  for address in 0..16 {
-    expect drive.read(address) == before.read(address) and drive.tag(address) == before.tag(address)
-    expect drive.predicted_life(address) == before.predicted_life(address)
-  }
+  expect_unchanged(drive, before)
 }
 
 test "the lives that are given count toward the boundaries" {
-  var drive = Drive.new(small), ordinary = Drive.new(small)
+  var drive = Drive.new(small_with_data), ordinary = Drive.new(small_with_data)
   for step in 0..64 {
     drive.write_with_life(step % 16, "x", if step % 2 == 0 { 100 } else { 1000 })
     ordinary.write(step % 16, "x")
@@ -82,7 +65,7 @@ test "the lives that are given count toward the boundaries" {
 }
 
 test "a tag prints that its life was given, and says nothing of that otherwise" {
-  var drive = Drive.new(small)
+  var drive = Drive.new(small_with_data)
   drive.write(0, "x")
   drive.write_with_life(0, "x", 9)
   drive.write(1, "x")

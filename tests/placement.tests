@@ -1,46 +1,28 @@
-import flashstreams { Comparison, Drive, Options, Tag, lasting }
+import flashstreams { Drive, Options, lasting }
 import random
-
-const small = Options {
-  blocks: 16,
-  capacity: 32,
-  pages_per_block: 4,
-  page_size: 0,
-  groups: 4,
-  ranges: 4,
-}
-
-fn filled_drive() -> Drive {
-  var drive = Drive.new(small)
-  for address in 0..small.capacity { drive.write(address, []) }
-  drive
-}
-
-fn tags_of(drive: Drive) -> List<Tag> {
-  List.filled_by(small.capacity, address => drive.tag(address) else panic("the drive is full"))
-}
+import ./helpers { filled_drive, four_groups, large_comparison, small, tag_of }
 
 // Low addresses are the busiest.
 fn skewed_address(edit rng: random.Rng) -> Int {
-  limit = rng.between(1, small.capacity)
+  limit = rng.between(1, four_groups.capacity)
   rng.below(limit)
 }
 
 test "a loop's life is its length" {
-  var drive = Drive.new(small)
+  var drive = Drive.new(four_groups)
   for step in 0..200 { drive.write(step % 7, []) }
   expect drive.predicted_life(0) == 7 and drive.predicted_life(8) == lasting
 }
 
 test "an address that's off the drive has no prediction or tag" {
-  drive = Drive.new(small)
+  drive = Drive.new(four_groups)
   expect drive.predicted_life(32) fails :no_such_address(32)
   expect drive.tag(-1) fails :no_such_address(-1)
   expect drive.tag(0) is none
 }
 
 test "a write is placed by the prediction that stood before it arrived" (seed: u32) {
-  var drive = filled_drive(), rng = random.new(seed)
+  var drive = filled_drive(four_groups), rng = random.new(seed)
   for _ in 0..300 {
     address = skewed_address(edit rng)
     life = drive.predicted_life(address)
@@ -48,7 +30,7 @@ test "a write is placed by the prediction that stood before it arrived" (seed: u
     before = drive.counts()
     drive.write(address, [])
 
-    tag = drive.tag(address) else panic("it was just written")
+    tag = tag_of(drive, address)
     expect tag.predicted_life == life and tag.written_at == before.host_writes
 
     // The same call may move the boundaries, and then clean the block that this page filled.
@@ -58,13 +40,14 @@ test "a write is placed by the prediction that stood before it arrived" (seed: u
 }
 
 test "a lasting record among sensor pages climbs to the longest-lived group" {
-  var drive = filled_drive(), rng = random.new(1)
+  var drive = filled_drive(four_groups), rng = random.new(1)
   for _ in 0..300 { drive.write(rng.between(1, 7), []) }
   drive.write(0, [])
-  var visited: List<Int> = [tags_of(drive)[0].group]
+  var visited: List<Int> = [tag_of(drive, 0).group]
   for _ in 0..2000 {
     drive.write(max(skewed_address(edit rng), 1), [])
-    visited.push_unique(tags_of(drive)[0].group)
+    visited.push_unique(tag_of(drive, 0).group)
+    for address in 0..four_groups.capacity { expect drive.tag(address) is not none }
   }
 
   expect visited.size > 1 and visited.is_sorted() and visited.last() == 3
@@ -80,7 +63,7 @@ test "the predictor's memory is the same on a larger drive, and after writes" {
 test "a range is predicted its steady life exactly" {
   set_time_limit(120s)
   (earlier, steady) = each((100, 1000), (1, 2), (1000, 100))
-  var drive = Drive.new(Options { ..small, blocks: 20, capacity: 16, groups: 2 })
+  var drive = Drive.new(small)
   drive.write(0, [])
   for life in List.filled(500, earlier) + List.filled(500, steady) {
     for _ in 1..life { drive.write(15, []) }
@@ -91,7 +74,7 @@ test "a range is predicted its steady life exactly" {
 }
 
 test "unlike lives share a group until the boundaries next move" {
-  var comparison = Comparison.new(Options { blocks: 256, capacity: 14_336, page_size: 0 })
+  var comparison = large_comparison()
   for tick in 0..448 {
     for address in [0, 1000 + tick % 100] {
       expect comparison.drive.boundaries() == [lasting; 5]

@@ -3,6 +3,7 @@
 import flashstreams { AccessError, Comparison, Options, Report, lasting }
 import random
 import /demo/truck { Truck }
+import ./helpers { large_comparison }
 
 const options = Options {
   blocks: 400,
@@ -84,7 +85,7 @@ test "a sensor loop with few of the writes is kept apart from a ring of records"
 
 test "a host that trims and never overwrites has its two loops kept apart" {
   set_time_limit(120s)
-  var comparison = Comparison.new(Options { blocks: 256, capacity: 14_336, page_size: 0 })
+  var comparison = large_comparison()
   for tick in 0..200_000 {
     for address in [tick % 2048, 2048 + tick % 12_288] {
       if address % 32 == 0 { _ = comparison.trim(address, 32) }
@@ -110,7 +111,7 @@ fn run_database(write: fn(Int, Int) fails AccessError) {
 test "a database that gives lives has its index kept apart from its records" {
   set_time_limit(120s)
   (gives_lives, copies) = each((true, 5176), (false, 256_188))
-  var comparison = Comparison.new(Options { blocks: 256, capacity: 14_336, page_size: 0 })
+  var comparison = large_comparison()
   run_database((address, life) => {
     if gives_lives {
       comparison.write_with_life(address, [], life)

@@ -1,23 +1,8 @@
-import flashstreams { Drive, Options, Tag, lasting }
-
-// Its ranges are 0 to 3, 4 to 7, 8 to 11 and 12 to 15.
-const small = Options {
-  blocks: 20,
-  capacity: 16,
-  pages_per_block: 4,
-  page_size: 0,
-  groups: 2,
-  ranges: 4,
-}
-
-fn tag_of(drive: Drive, address: Int) -> Tag { drive.tag(address) else panic("it was written") }
+import flashstreams { Drive, Tag, lasting }
+import ./helpers { drive_after, small, tag_of, write_each }
 
 // Addresses 2 and 3 have begun a sequence, with a prediction of 2. No other range has an estimate.
-fn drive_in_sequence() -> Drive {
-  var drive = Drive.new(small)
-  for address in [2, 12, 2, 14, 2, 3] { drive.write(address, []) }
-  drive
-}
+fn drive_in_sequence() -> Drive { drive_after(small, [2, 12, 2, 14, 2, 3]) }
 
 test "a sequence carries its prediction into another range, for one block" {
   var drive = drive_in_sequence()
@@ -49,15 +34,13 @@ test "a write that gives a life keeps it, and ends the sequence" {
 
 test "a write elsewhere ends a sequence" {
   var drive = drive_in_sequence()
-  for address in [9, 4] { drive.write(address, []) }
+  write_each(edit drive, [9, 4])
   expect tag_of(drive, 4).predicted_life == lasting
 }
 
 test "a page counts toward the boundaries with its sequence's prediction" {
-  var drive = Drive.new(small)
-
   // Two pages are `lasting`, and four take a life of 1. By their ranges, it would be five and one.
-  for address in [0, 0, 3, 4, 5, 6] { drive.write(address, []) }
+  var drive = drive_after(small, [0, 0, 3, 4, 5, 6])
 
   // These share a group with whichever side has fewer pages.
   for _ in 0..58 { drive.write_with_life(15, [], 100) }
@@ -65,9 +48,7 @@ test "a page counts toward the boundaries with its sequence's prediction" {
 }
 
 test "if the boundaries move during a sequence, its later pages go to the group selected now" {
-  var drive = Drive.new(small)
-  for _ in 0..57 { drive.write(8, []) }
-  for address in [2, 12, 2, 14, 2, 3, 4, 5] { drive.write(address, []) }
+  drive = drive_after(small, List.filled(57, 8) + [2, 12, 2, 14, 2, 3, 4, 5])
   expect drive.boundaries() == [2]
   expect tag_of(drive, 4) is Tag { written_at: 63, predicted_life: 2, group: 0, .. }
   expect tag_of(drive, 5) is Tag { written_at: 64, predicted_life: 2, group: 1, .. }

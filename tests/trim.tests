@@ -1,28 +1,8 @@
 import flashstreams { Counts, Drive, Options, Tag, lasting }
-
-// Its ranges are 0 to 3, 4 to 7, 8 to 11 and 12 to 15.
-const small = Options {
-  blocks: 20,
-  capacity: 16,
-  pages_per_block: 4,
-  page_size: 1,
-  groups: 2,
-  ranges: 4,
-}
-
-// Gives each address its own number as its data.
-fn write_each(edit drive: Drive, addresses: [Int]) {
-  for address in addresses { drive.write(address, [u8(address)]) }
-}
-
-fn drive_with(written: Size) -> Drive {
-  var drive = Drive.new(small)
-  for address in 0..written { write_each(edit drive, [address]) }
-  drive
-}
+import ./helpers { drive_after, expect_unchanged, filled_drive, small_with_data, write_each }
 
 test "a trim discards the data in its run, and skips the addresses that hold none" {
-  var drive = drive_with(6)
+  var drive = drive_after(small_with_data, [0, 1, 2, 3, 4, 5])
   expect drive.trim(2, 6) == 4
   for address in 2..8 {
     expect drive.read(address) is none and drive.tag(address) is none
@@ -53,22 +33,18 @@ test "a trim is refused for its first fault, and changes nothing" {
     (5, Int.min_value(), "a trim can't cover -9223372036854775808 pages"),
   )
 
-  before = drive_with(16)
+  before = filled_drive(small_with_data)
   var drive = copy before, refusal = ""
   _ = drive.trim(first, count) catch e { refusal = "{e}" }
   expect refusal == message
-
-  expect drive.counts() == before.counts() and drive.addresses_used() == 16
-  for address in 0..16 {
-    expect drive.read(address) == before.read(address) and drive.tag(address) == before.tag(address)
-    expect drive.predicted_life(address) == before.predicted_life(address)
-  }
+  expect_unchanged(drive, before)
+  expect drive.addresses_used() == 16
 
   expect drive.trim(14, 2) == 2
 }
 
 test "a full drive that's trimmed and filled over and over never copies" {
-  var drive = Drive.new(Options { ..small, capacity: 64 })
+  var drive = Drive.new(Options { ..small_with_data, capacity: 64 })
   expect drive.options.max_capacity() == 64
   for _ in 0..1000 {
     for address in 0..64 { drive.write(address, "x") }
@@ -82,8 +58,7 @@ test "a full drive that's trimmed and filled over and over never copies" {
 }
 
 test "a trim teaches its own range, and a skipped address or the next write teaches nothing" {
-  var drive = Drive.new(small)
-  write_each(edit drive, [0, 8, 9, 10, 11])
+  var drive = drive_after(small_with_data, [0, 8, 9, 10, 11])
   expect drive.trim(0, 1) == 1
   for address in 0..16 {
     expect drive.predicted_life(address) == if address < 4 { 5 } else { lasting }
@@ -97,8 +72,7 @@ test "a trim teaches its own range, and a skipped address or the next write teac
 }
 
 test "a trim teaches in rising order of address" {
-  var drive = Drive.new(small)
-  write_each(edit drive, [0] + List.filled(62, 8) + [1])
+  var drive = drive_after(small_with_data, [0] + List.filled(62, 8) + [1])
 
   // It teaches a life of 64 and then a life of 1. The other order would give 1.
   expect drive.trim(0, 2) == 2
@@ -106,7 +80,7 @@ test "a trim teaches in rising order of address" {
 }
 
 test "a page that's trimmed straight after it was written has a life of 1" {
-  var drive = drive_with(6)
+  var drive = drive_after(small_with_data, [0, 1, 2, 3, 4, 5])
   expect drive.trim(5, 1) == 1
   expect drive.predicted_life(5) == 1
 }
