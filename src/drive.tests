@@ -1,4 +1,8 @@
 import random
+import /tests/helpers { filled_drive, tag_of }
+
+// It has no more spare room than it must have, so it's cleaned often.
+const crowded = Options { blocks: 14, capacity: 24, pages_per_block: 4, page_size: 0, groups: 4 }
 
 // Where an address's data is, which callers can't see.
 data Place { page: Size, tag: Tag }
@@ -11,9 +15,7 @@ fn Drive.places(self) -> List<Place> {
 }
 
 test "each page that moves is counted, and goes up a group if it's overdue" (seed: u32) {
-  options = Options { blocks: 14, capacity: 24, pages_per_block: 4, page_size: 0, groups: 4 }
-  var drive = Drive.new(options), rng = random.new(seed)
-  for address in 0..24 { drive.write(address, []) }
+  var drive = filled_drive(crowded), rng = random.new(seed)
   for _ in 0..200 {
     (before, copies_before) = (drive.places(), drive.copies)
     written = min(rng.below(24), rng.below(24))
@@ -43,9 +45,7 @@ test "each page that moves is counted, and goes up a group if it's overdue" (see
 }
 
 test "a copy keeps its given life, unless it has to lose it to go up a group" (seed: u32) {
-  options = Options { blocks: 14, capacity: 24, pages_per_block: 4, page_size: 0, groups: 4 }
-  var drive = Drive.new(options), rng = random.new(seed)
-  for address in 0..24 { drive.write(address, []) }
+  var drive = filled_drive(crowded), rng = random.new(seed)
   for _ in 0..200 {
     before = drive.places()
     written = min(rng.below(24), rng.below(24))
@@ -71,9 +71,7 @@ test "a copy keeps its given life, unless it has to lose it to go up a group" (s
 }
 
 test "a trimmed page leaves its block just as an overwritten one does" (seed: u32) {
-  options = Options { blocks: 14, capacity: 24, pages_per_block: 4, page_size: 0, groups: 4 }
-  var drive = Drive.new(options), rng = random.new(seed)
-  for address in 0..24 { drive.write(address, []) }
+  var drive = filled_drive(crowded), rng = random.new(seed)
   for _ in 0..200 {
     address = rng.below(24)
     block = drive.places()[address].page / 4
@@ -91,8 +89,7 @@ test "a trimmed page leaves its block just as an overwritten one does" (seed: u3
 
 test "the predictor learns the life of each page that dies, and nothing else" (seed: u32) {
   life_chance = each(0.0, 0.5)
-  options = Options { blocks: 14, capacity: 24, pages_per_block: 4, page_size: 0, groups: 4 }
-  var drive = Drive.new(Options { ..options, ranges: 5 }), rng = random.new(seed)
+  var drive = Drive.new(Options { ..crowded, ranges: 5 }), rng = random.new(seed)
   var plain = Predictor.new(24, 5), written_at: List<Int?> = List.filled(24, none)
   for now in 0..200 {
     first = rng.below(24)
@@ -120,7 +117,7 @@ test "the predictor learns the life of each page that dies, and nothing else" (s
 test "each ordinary page takes the prediction of its sequence's first page" (seed: u32) {
   pages_per_block = each(1, 3, 4)
   blocks = 24 / pages_per_block + 8
-  options = Options { blocks, capacity: 24, pages_per_block, page_size: 0, groups: 4, ranges: 5 }
+  options = Options { ..crowded, blocks, pages_per_block, ranges: 5 }
   var drive = Drive.new(options), rng = random.new(seed), address = 0
 
   // The tags that the pages of the latest sequence were written with.
@@ -150,7 +147,7 @@ test "each ordinary page takes the prediction of its sequence's first page" (see
         address = target
         if not (has_room and next == address) { written.clear() }
         drive.write(address, [])
-        tag = drive.tag(address) else panic("it was just written")
+        tag = tag_of(drive, address)
         expect tag.predicted_life == expected[address]
         written.push(tag)
       }

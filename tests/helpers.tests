@@ -1,4 +1,4 @@
-// The drives and checks that the tests in this folder share.
+// The drives and checks that the tests share.
 
 import flashstreams { Comparison, Count, Drive, Options, Tag }
 
