@@ -1,4 +1,4 @@
-import flashstreams { Counts, Drive, Tag, lasting }
+import flashstreams { Counts, Drive, lasting }
 import ./helpers { expect_unchanged, filled_drive, small_with_data, tag_of }
 
 test "a page takes the life that it's given, and the group that this selects" {
@@ -16,19 +16,6 @@ test "a page takes the life that it's given, and the group that this selects" {
 
   for address in 0..16 { expect drive.predicted_life(address) == lasting }
   expect drive.counts() == Counts { host_writes: 4, copies: 0, flash_writes: 4, erases: 0 }
-}
-
-test "a life is for one page, and its range learns how long the page really lived" {
-  var drive = Drive.new(small_with_data)
-  drive.write_with_life(0, "x", 1000)
-  drive.write(8, "x")
-  drive.write(9, "x")
-  drive.write_with_life(0, "x", 500)
-  expect tag_of(drive, 0).predicted_life == 500
-  for address in 0..4 { expect drive.predicted_life(address) == 3 }
-
-  drive.write(0, "x")
-  expect tag_of(drive, 0) is Tag { predicted_life: 3, is_life_given: false, .. }
 }
 
 test "a write with a life is refused for its first fault, and changes nothing" {

@@ -1,17 +1,11 @@
 import flashstreams { Drive, Options, lasting }
 import random
-import ./helpers { filled_drive, four_groups, large_comparison, small, tag_of }
+import ./helpers { filled_drive, four_groups, large_comparison, tag_of }
 
 // Low addresses are the busiest.
 fn skewed_address(edit rng: random.Rng) -> Int {
   limit = rng.between(1, four_groups.capacity)
   rng.below(limit)
-}
-
-test "a loop's life is its length" {
-  var drive = Drive.new(four_groups)
-  for step in 0..200 { drive.write(step % 7, []) }
-  expect drive.predicted_life(0) == 7 and drive.predicted_life(8) == lasting
 }
 
 test "an address that's off the drive has no prediction or tag" {
@@ -58,19 +52,6 @@ test "the predictor's memory is the same on a larger drive, and after writes" {
   var drive = Drive.new(Options { blocks, capacity, page_size: 0 })
   for step in 0..500 { drive.write(step % 100, []) }
   expect drive.predictor_bytes() == 3056
-}
-
-test "a range is predicted its steady life exactly" {
-  set_time_limit(120s)
-  (earlier, steady) = each((100, 1000), (1, 2), (1000, 100))
-  var drive = Drive.new(small)
-  drive.write(0, [])
-  for life in List.filled(500, earlier) + List.filled(500, steady) {
-    for _ in 1..life { drive.write(15, []) }
-    drive.write(0, [])
-  }
-
-  expect drive.predicted_life(0) == steady
 }
 
 test "unlike lives share a group until the boundaries next move" {

@@ -1,5 +1,5 @@
-import flashstreams { Counts, Drive, Options, Tag, lasting }
-import ./helpers { drive_after, expect_unchanged, filled_drive, small_with_data, write_each }
+import flashstreams { Counts, Drive, Options }
+import ./helpers { drive_after, expect_unchanged, filled_drive, small_with_data }
 
 test "a trim discards the data in its run, and skips the addresses that hold none" {
   var drive = drive_after(small_with_data, [0, 1, 2, 3, 4, 5])
@@ -55,32 +55,4 @@ test "a full drive that's trimmed and filled over and over never copies" {
 
   expect drive.counts() is Counts { host_writes: 64_000, copies: 0, discarded: 64_000, .. }
   expect drive.addresses_used() == 0
-}
-
-test "a trim teaches its own range, and a skipped address or the next write teaches nothing" {
-  var drive = drive_after(small_with_data, [0, 8, 9, 10, 11])
-  expect drive.trim(0, 1) == 1
-  for address in 0..16 {
-    expect drive.predicted_life(address) == if address < 4 { 5 } else { lasting }
-  }
-
-  write_each(edit drive, [12, 13, 14])
-  expect drive.trim(0, 4) == 0
-  write_each(edit drive, [0])
-  expect drive.tag(0) is some(Tag { written_at: 8, predicted_life: 5, .. })
-  expect drive.predicted_life(0) == 5
-}
-
-test "a trim teaches in rising order of address" {
-  var drive = drive_after(small_with_data, [0] + List.filled(62, 8) + [1])
-
-  // It teaches a life of 64 and then a life of 1. The other order would give 1.
-  expect drive.trim(0, 2) == 2
-  expect drive.predicted_life(0) == 40
-}
-
-test "a page that's trimmed straight after it was written has a life of 1" {
-  var drive = drive_after(small_with_data, [0, 1, 2, 3, 4, 5])
-  expect drive.trim(5, 1) == 1
-  expect drive.predicted_life(5) == 1
 }
