@@ -27,6 +27,18 @@ test "a drive that couldn't be cleaned, or couldn't be addressed, is refused" {
   expect Drive.new(Options { ..tiny, page_size: 1 << 56 }) fails :flash_too_large
 }
 
+test "a drive that's refused says why" {
+  (blocks, pages_per_block, message) = each(
+    (4, 4, "capacity is limited to 8, as each group needs 2 spare blocks"),
+    (1 << 31, 2, "the flash must have fewer than 2^32 pages, and at most 2^56 bytes"),
+  )
+
+  options = Options { blocks, capacity: 9, pages_per_block, page_size: 0, groups: 1 }
+  var refusal = ""
+  _ = Drive.new(options) catch e { refusal = "{e}" }
+  expect refusal == message
+}
+
 test "cleaning copies only the pages that are live" {
   var drive = Drive.new(tiny)
   for address in [0, 1, 2, 3, 0, 2] { drive.write(address, "hi") }

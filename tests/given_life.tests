@@ -1,5 +1,5 @@
-import flashstreams { Counts, Drive, lasting }
-import ./helpers { expect_unchanged, filled_drive, small_with_data, tag_of }
+import flashstreams { Counts, Drive, Options, Tag, lasting }
+import ./helpers { expect_unchanged, filled_drive, small, small_with_data, tag_of, write_each }
 
 test "a page takes the life that it's given, and the group that this selects" {
   var drive = Drive.new(small_with_data)
@@ -49,6 +49,22 @@ test "the lives that are given count toward the boundaries" {
   drive.write_with_life(0, "x", 127)
   drive.write_with_life(1, "x", 128)
   expect tag_of(drive, 0).group == 0 and tag_of(drive, 1).group == 1
+}
+
+test "cleaning replaces a given life that would hold an overdue page back" {
+  var drive = Drive.new(Options { ..small, blocks: 6, capacity: 8 })
+  for address in 0..8 { drive.write_with_life(address, [], 5) }
+  write_each(edit drive, [0, 1, 4, 5, 0, 4, 0])
+  expect drive.counts().copies == 0
+
+  drive.write(4, [])
+  expect drive.counts() is Counts { host_writes: 16, copies: 2, erases: 1, .. }
+  for address in [2, 3] {
+    tag = tag_of(drive, address)
+    expect tag.group == 1 and tag.predicted_life == lasting and not tag.is_life_given
+  }
+
+  expect tag_of(drive, 6) is Tag { group: 0, predicted_life: 5, is_life_given: true, .. }
 }
 
 test "a tag prints that its life was given, and says nothing of that otherwise" {

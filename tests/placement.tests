@@ -1,6 +1,6 @@
 import flashstreams { Drive, Options, lasting }
 import random
-import ./helpers { filled_drive, four_groups, large_comparison, tag_of }
+import ./helpers { drive_after, filled_drive, four_groups, large_comparison, tag_of, write_each }
 
 // Low addresses are the busiest.
 fn skewed_address(edit rng: random.Rng) -> Int {
@@ -64,4 +64,15 @@ test "unlike lives share a group until the boundaries next move" {
   }
 
   expect comparison.drive.boundaries() == [3, 256, lasting, lasting, lasting]
+}
+
+test "the wait for the boundaries to move is rounded down, and a trim doesn't count toward it" {
+  options = Options { blocks: 256, capacity: 1050, page_size: 0, groups: 2 }
+  var drive = drive_after(options, List.filled(30, 0))
+  expect drive.trim(0, 1) == 1
+  write_each(edit drive, List.filled(34, 0))
+  expect drive.boundaries() == [lasting]
+
+  drive.write(0, [])
+  expect drive.boundaries() == [2]
 }

@@ -38,6 +38,16 @@ test "a write elsewhere ends a sequence" {
   expect tag_of(drive, 4).predicted_life == lasting
 }
 
+test "a sequence doesn't wrap round" {
+  drive = drive_after(small, [14, 14, 14, 15, 0])
+  expect tag_of(drive, 15).predicted_life == 1 and tag_of(drive, 0).predicted_life == lasting
+}
+
+test "a sequence doesn't run downward" {
+  drive = drive_after(small, [4, 4, 4, 3])
+  expect tag_of(drive, 4).predicted_life == 1 and tag_of(drive, 3).predicted_life == lasting
+}
+
 test "a page counts toward the boundaries with its sequence's prediction" {
   // Two pages are `lasting`, and four take a life of 1. By their ranges, it would be five and one.
   var drive = drive_after(small, [0, 0, 3, 4, 5, 6])
