@@ -60,9 +60,8 @@ pub fn clean(edit streams: Streams, edit groups: Groups, now: Size) -> Size {
     }
 
     tag = streams.store.live_tag(page) else continue
-    life = groups.revised_life(tag, now)
-    is_life_given = tag.is_life_given and life == tag.predicted_life
-    streams.relocate(groups.assign(tag.address, tag.written_at, life, is_life_given), now)
+    prediction = groups.revised_prediction(tag, now)
+    streams.relocate(groups.assign(tag.address, tag.written_at, prediction), now)
     copies += 1
   }
 

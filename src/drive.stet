@@ -4,7 +4,7 @@ import ./cleaning { clean, is_regrouped }
 import ./counter { count_one }
 import ./flash { Tag }
 import ./groups { Groups }
-import ./life { Life, lasting }
+import ./life { Life, Prediction, lasting }
 import ./options { Options, OptionsError }
 import ./predictor { Predictor }
 import ./report { Counts }
@@ -101,8 +101,9 @@ pub fn Drive.write(edit self, address: Int, contents: [u8]) fails AccessError us
 
   // The page is placed by the prediction that stood before it arrived.
   claim if succeeds {
+    spec life = (old self).predicted_life(address)
     @has_written(old self, address, contents)
-      and @has_placed(old self, address, (old self).predicted_life(address), is_life_given: false)
+      and @has_placed(old self, address, Prediction { life, is_given: false })
       and @has_learned(old self, address)
   }
 
@@ -111,7 +112,7 @@ pub fn Drive.write(edit self, address: Int, contents: [u8]) fails AccessError us
   checked = @checked_write(address, contents)
   sequence = @sequence_after(checked)
   @sequence = sequence
-  @place(checked, contents, sequence.life, is_life_given: false)
+  @place(checked, contents, Prediction { life: sequence.life, is_given: false })
 }
 
 // The sequence that an ordinary write to this address would continue or start, with its page added.
@@ -141,7 +142,7 @@ pub fn Drive.write_with_life(edit self, address: Int, contents: [u8], life: Int)
   claim if fails { identical(self, old self) }
   claim if succeeds {
     @has_written(old self, address, contents)
-      and @has_placed(old self, address, life, is_life_given: true)
+      and @has_placed(old self, address, Prediction { life, is_given: true })
       and @has_learned(old self, address)
       and @sequence is none
   }
@@ -149,16 +150,16 @@ pub fn Drive.write_with_life(edit self, address: Int, contents: [u8], life: Int)
   checked = @checked_write(address, contents)
   given = Life.of(life) else fail :impossible_life(life)
   @sequence = none
-  @place(checked, contents, given, is_life_given: true)
+  @place(checked, contents, Prediction { life: given, is_given: true })
 }
 
 // Carries out a write of either kind, once it has been checked.
-fn Drive.place(edit self, address: u32, contents: [u8], life: Life, is_life_given: Bool) {
+fn Drive.place(edit self, address: u32, contents: [u8], prediction: Prediction) {
   proved require address < @options.capacity, contents.size == @options.page_size
 
   claim never panics except [count_one]
   claim @has_written(old self, address, contents)
-  claim @has_placed(old self, address, life, is_life_given)
+  claim @has_placed(old self, address, prediction)
   claim @has_learned(old self, address)
 
   // All that the predictor learns is how long the page that's being replaced really lived.
@@ -175,7 +176,7 @@ fn Drive.place(edit self, address: u32, contents: [u8], life: Life, is_life_give
   }
 
   now = @host_writes
-  tag = @groups.assign(address, now, life, is_life_given)
+  tag = @groups.assign(address, now, prediction)
   if @streams.store.tag_of(address) is some(replaced) {
     @predictor.learn(address, now - replaced.written_at)
   }
@@ -201,13 +202,13 @@ spec fn Drive.has_written(self, prior: Drive, address: Int, contents: [u8]) -> B
     and every other: Int { other == address or @data_at(other) == prior.data_at(other) }
 }
 
-// Whether a write has put its page in the group that `life` selects, and any other page that it
-// moved in the group that suits it now. The write may move the boundaries, and then copy its page.
-spec fn Drive.has_placed(self, prior: Drive, address: Int, life: Int, is_life_given: Bool) -> Bool {
+// Whether a write has put its page in the group that `prediction` selects, and any other page that
+// it moved in the group that suits it now. It may move the boundaries, and then copy its own page.
+spec fn Drive.has_placed(self, prior: Drive, address: Int, prediction: Prediction) -> Bool {
   @tag_at(address) is some(tag)
     and tag.written_at == prior.host_writes
-    and tag.predicted_life == life
-    and tag.is_life_given == is_life_given
+    and tag.predicted_life == prediction.life
+    and tag.is_life_given == prediction.is_given
     and (tag.group == prior.group_for(tag.predicted_life)
       or (@copies > prior.copies and tag.group == @group_for(tag.predicted_life)))
     and every other: Int {

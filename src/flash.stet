@@ -2,7 +2,7 @@
 // programmed again until the whole block is erased. Breaking one of those rules is a panic.
 
 import ./counter { count_one }
-import ./life { Life }
+import ./life { Life, Prediction }
 
 // Page numbers are stored in 32 bits, with one value kept to mean "no page".
 pub const max_pages = 0xffff_ffff
@@ -19,6 +19,10 @@ pub data Tag {
   predicted_life: Life,
   // Whether that prediction is a life that the host gave.
   is_life_given: Bool = false,
+}
+
+internal fn Tag.prediction(self) -> Prediction {
+  Prediction { life: @predicted_life, is_given: @is_life_given }
 }
 
 // Only a given life is pointed out, so a host that gives none never sees the field.

@@ -5,7 +5,7 @@
 
 import ./counter { count_one }
 import ./flash { Count, Tag, max_pages }
-import ./life { Life, lasting, lasting_level, level_of, levels_per_doubling, life_at }
+import ./life { Life, Prediction, lasting, lasting_level, level_of, levels_per_doubling, life_at }
 
 const levels_per_bucket = levels_per_doubling / 2
 
@@ -42,36 +42,38 @@ pub fn Groups.group_for(self, life: Life) -> Size {
 }
 
 // Tags a page that's about to be written or copied, with the group that its prediction selects.
-pub fn Groups.assign(
-  edit self,
-  address: u32,
-  written_at: Size,
-  predicted_life: Life,
-  is_life_given: Bool,
-) -> Tag {
+pub fn Groups.assign(edit self, address: u32, written_at: Size, prediction: Prediction) -> Tag {
   claim never panics except [count_one]
   claim result.group == @group_for(result.predicted_life)
 
-  @record(predicted_life)
-  Tag { address, group: u32(@group_for(predicted_life)), written_at, predicted_life, is_life_given }
+  @record(prediction.life)
+  Tag {
+    address,
+    group: u32(@group_for(prediction.life)),
+    written_at,
+    predicted_life: prediction.life,
+    is_life_given: prediction.is_given,
+  }
 }
 
-// The prediction for a page that's about to be copied.
-pub fn Groups.revised_life(self, tag: Tag, now: Size) -> Life {
-  claim result >= tag.predicted_life
+// The prediction for a page that's about to be copied: the one that it has, or else a longer one
+// of the drive's own.
+pub fn Groups.revised_prediction(self, tag: Tag, now: Size) -> Prediction {
+  claim result.life >= tag.predicted_life
   claim if now > tag.written_at + tag.predicted_life {
-    @group_for(result) > tag.group or @group_for(result) == @boundaries.size
+    @group_for(result.life) > tag.group or @group_for(result.life) == @boundaries.size
   }
 
+  prediction = tag.prediction()
   age = now - tag.written_at
-  if age <= tag.predicted_life { return tag.predicted_life }
+  if age <= prediction.life { return prediction }
 
   // A life that the host gave stands, unless it would keep an overdue page from moving up.
-  if tag.is_life_given and @group_for(tag.predicted_life) >= @group_after(tag.group) {
-    return tag.predicted_life
+  if prediction.is_given and @group_for(prediction.life) >= @group_after(tag.group) {
+    return prediction
   }
 
-  @extended_life(tag.group, age)
+  Prediction { life: @extended_life(tag.group, age), is_given: false }
 }
 
 // The next longer-lived group, or the same one if it's the last.

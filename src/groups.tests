@@ -95,13 +95,13 @@ test "a page in the last group stays there, though the boundaries have passed it
 }
 
 test "a given life is replaced only if it would hold an overdue page back" {
-  (group, life, age, revised) = each(
-    (1, 100, 100, 100),  // It isn't overdue yet.
-    (2, 100, 100, 100),  // Nor is this one, which goes down a group.
-    (0, 100, 101, 100),  // Its life selects a longer-lived group anyway.
-    (2, 500, 501, 500),  // There's no longer-lived group.
-    (1, 100, 101, 500),  // Its life would leave it where it is.
-    (2, 100, 101, 500),  // Its life would take it down a group.
+  (group, life, age, revised, is_given) = each(
+    (1, 100, 100, 100, true),   // It isn't overdue yet.
+    (2, 100, 100, 100, true),   // Nor is this one, which goes down a group.
+    (0, 100, 101, 100, true),   // Its life selects a longer-lived group anyway.
+    (2, 500, 501, 500, true),   // There's no longer-lived group.
+    (1, 100, 101, 500, false),  // Its life would leave it where it is.
+    (2, 100, 101, 500, false),  // Its life would take it down a group.
   )
 
   tag = Tag {
@@ -113,7 +113,7 @@ test "a given life is replaced only if it would hold an overdue page back" {
   }
 
   groups = Groups { boundaries: [10, 500] }
-  expect groups.revised_life(tag, age) == revised
+  expect groups.revised_prediction(tag, age) == Prediction { life: revised, is_given }
 }
 
 test "a longer life never selects a shorter-lived group" (seen: List<Life>, a: Life, b: Life) {

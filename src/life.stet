@@ -8,6 +8,9 @@ pub const lasting = 1 << max_exponent
 // The number of host writes from a page's own to the one that replaces it.
 pub type Life = Int where 1 <= it <= lasting
 
+// How long a page is expected to live, and whether the host gave that life.
+pub data Prediction { life: Life, is_given: Bool }
+
 const fraction_bits = 8
 pub const levels_per_doubling = 1 << fraction_bits
 pub const lasting_level = max_exponent * levels_per_doubling
