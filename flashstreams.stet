@@ -3,6 +3,7 @@
 
 pub module
 
+import ./src/access_error
 import ./src/comparison
 import ./src/drive
 import ./src/flash
@@ -12,7 +13,7 @@ import ./src/report
 
 // Reads, writes and trims pages by address.
 pub type Drive = drive.Drive
-pub type AccessError = drive.AccessError
+pub type AccessError = access_error.AccessError
 
 // The shape of a drive.
 pub type Options = options.Options

@@ -1,7 +1,8 @@
 // Runs a drive beside a single-stream twin, to measure what grouping saves.
 
+import ./access_error { AccessError }
 import ./counter { count_one }
-import ./drive { AccessError, Drive }
+import ./drive { Drive }
 import ./life { lasting }
 import ./options { Options, OptionsError }
 import ./report { Report }

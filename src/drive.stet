@@ -1,5 +1,6 @@
 // The drive, which places the host's writes on the flash, and cleans blocks to make room for more.
 
+import ./access_error { AccessError }
 import ./cleaning { clean, is_regrouped }
 import ./counter { count_one }
 import ./flash { Tag }
@@ -15,23 +16,6 @@ import ./streams { Streams }
 // beside the drive doesn't upset them. A tiny drive still waits for enough writes to go by.
 const adaptations_per_fill = 16
 const min_adaptation_period = 64
-
-pub type AccessError =
-  | no_such_address(Int)
-  | wrong_page_size(Size)
-  | negative_count(Int)
-  | impossible_life(Int)
-
-AccessError is Shown {
-  fn text(self) -> Text {
-    match self {
-      :no_such_address(address) => "address {address} isn't on the drive"
-      :wrong_page_size(size) => "a write has to be one whole page, and this one has {size} bytes"
-      :negative_count(count) => "a trim can't cover {count} pages"
-      :impossible_life(life) => "a page can't have a life of {life}"
-    }
-  }
-}
 
 pub type Drive {
   pub readonly options: Options,
