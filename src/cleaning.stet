@@ -7,6 +7,9 @@ import ./life { Life }
 import ./store { Store }
 import ./streams { Streams }
 
+// A write uses one page and cleaning gains at least one, so cleaning starts with a full reserve.
+pub fn needs_cleaning(streams: Streams) -> Bool { streams.blocks.room <= streams.blocks.reserve() }
+
 // Cleans one full block, and returns the number of pages that it copied.
 pub fn clean(edit streams: Streams, edit groups: Groups, now: Size) -> Size {
   spec before = old streams

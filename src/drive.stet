@@ -1,7 +1,7 @@
 // The drive, which places the host's writes on the flash, and cleans blocks to make room for more.
 
 import ./access_error { AccessError }
-import ./cleaning { clean, is_regrouped }
+import ./cleaning { clean, is_regrouped, needs_cleaning }
 import ./counter { count_one }
 import ./flash { Tag }
 import ./groups { Groups }
@@ -9,13 +9,9 @@ import ./life { Life, Prediction, lasting }
 import ./options { Options, OptionsError }
 import ./predictor { Predictor }
 import ./report { Counts }
+import ./schedule { is_time_to_adapt }
 import ./sequence { Sequence }
 import ./streams { Streams }
-
-// The boundaries move 16 times for each capacity's worth of writes, so that a burst that's small
-// beside the drive doesn't upset them. A tiny drive still waits for enough writes to go by.
-const adaptations_per_fill = 16
-const min_adaptation_period = 64
 
 pub type Drive {
   pub readonly options: Options,
@@ -152,28 +148,29 @@ fn Drive.place(edit self, address: u32, contents: [u8], prediction: Prediction) 
     learned == address and (old self).tag_at(address)?.written_at == old @host_writes - lived
   }
 
-  // The boundaries move when README.md says that they do, and at no other time.
+  // The boundaries move when README.md says that they do, and at no other time. Its 16 and 64 are
+  // written out on purpose, so that a slip in the constants of schedule.stet fails this claim.
   claim if @host_writes % max(@options.capacity / 16, 64) == 0 {
     Groups.adapt.calls.size == 1
   } else {
     @boundaries() == (old self).boundaries()
   }
 
-  now = @host_writes
-  tag = @groups.assign(address, now, prediction)
-  if @streams.store.tag_of(address) is some(replaced) {
-    @predictor.learn(address, now - replaced.written_at)
-  }
-
+  @learn_from_overwrite(address)
+  tag = @groups.assign(address, @host_writes, prediction)
   @streams.write(tag, contents)
   @host_writes += 1
 
-  period = max(@options.capacity / adaptations_per_fill, min_adaptation_period)
-  if @host_writes % period == 0 { @groups.adapt() }
+  if is_time_to_adapt(@host_writes, @options.capacity) { @groups.adapt() }
+  if needs_cleaning(@streams) { @copies += clean(edit @streams, edit @groups, @host_writes) }
+}
 
-  // A write uses one page and cleaning gains at least one, so cleaning starts with a full reserve.
-  if @streams.blocks.room <= @streams.blocks.reserve() {
-    @copies += clean(edit @streams, edit @groups, @host_writes)
+// Teaches an address's range the life of the page that a write is about to replace, if it has one.
+fn Drive.learn_from_overwrite(edit self, address: u32) {
+  proved require address < @options.capacity
+
+  if @streams.store.tag_of(address) is some(replaced) {
+    @predictor.learn(address, @host_writes - replaced.written_at)
   }
 }
 
