@@ -5,6 +5,7 @@ pub module
 
 import ./src/access_error
 import ./src/comparison
+import ./src/count
 import ./src/drive
 import ./src/flash
 import ./src/life
@@ -18,7 +19,7 @@ pub type AccessError = access_error.AccessError
 // The shape of a drive.
 pub type Options = options.Options
 pub type OptionsError = options.OptionsError
-pub type Count = flash.Count
+pub type Count = count.Count
 
 // A page's life, in host writes. `lasting` means that the page isn't expected to die.
 pub type Life = life.Life

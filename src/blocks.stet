@@ -4,7 +4,8 @@
 // queue whenever it changes, so each queue's front is the block that has been still the longest.
 // Choosing a victim compares only those fronts, however large the drive is.
 
-import ./flash { Count, max_pages }
+import ./count { Count }
+import ./flash { max_pages }
 import ./queues { Queues }
 
 pub data Block {

@@ -1,14 +1,12 @@
 // Simulated NAND flash. As on a real chip, a block's pages are programmed in order, and can't be
 // programmed again until the whole block is erased. Breaking one of those rules is a panic.
 
+import ./count { Count }
 import ./counter { count_one }
 import ./life { Life, Prediction }
 
 // Page numbers are stored in 32 bits, with one value kept to mean "no page".
 pub const max_pages = 0xffff_ffff
-
-// A number of pages or blocks.
-pub type Count = Int where 1 <= it <= max_pages
 
 // What's written in a page's spare area, beside its data.
 pub data Tag {

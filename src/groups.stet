@@ -3,8 +3,9 @@
 // The boundaries follow a histogram of recent predictions, so that each group gets a similar share
 // of the pages being written. Copies count too, which draws groups toward the lives that cost most.
 
+import ./count { Count, max_count }
 import ./counter { count_one }
-import ./flash { Count, Tag, max_pages }
+import ./flash { Tag }
 import ./life { Life, Prediction, lasting, lasting_level, level_of, levels_per_doubling, life_at }
 
 const levels_per_bucket = levels_per_doubling / 2
@@ -23,7 +24,7 @@ pub type Groups {
   pub readonly boundaries: List<Life>,
   histogram: Histogram = [0; lasting_bucket + 1],
 }
-  claim @boundaries.is_sorted() and @boundaries.size < max_pages
+  claim @boundaries.is_sorted() and @boundaries.size < max_count
 
 // Until the first call of `adapt`, only the pages that are expected to last are set apart.
 pub fn Groups.new(count: Count) -> Groups { Groups { boundaries: List.filled(count - 1, lasting) } }

@@ -1,6 +1,7 @@
 // The shape of a drive, and the shapes that can't work.
 
-import ./flash { Count, max_pages }
+import ./count { Count }
+import ./flash { max_pages }
 
 pub data Options {
   // The number of erase blocks on the flash.

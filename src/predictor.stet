@@ -3,7 +3,7 @@
 // An estimate is a moving average on the logarithmic scale. So one page that lived a million times
 // longer than its neighbors nudges their estimate, where it would swamp a plain average.
 
-import ./flash { Count }
+import ./count { Count }
 import ./life { Level, Life, lasting, lasting_level, level_of, life_at }
 
 // Each life that's seen moves its range's estimate an eighth of the way toward it, or one level if

@@ -1,7 +1,7 @@
 // Doubly linked queues of numbered items. An item is in at most one queue, and can leave it from
 // any position in constant time.
 
-import ./flash { Count }
+import ./count { Count }
 
 type Link { previous: Size, next: Size }
 

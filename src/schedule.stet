@@ -1,6 +1,6 @@
 // When the boundaries between the groups move.
 
-import ./flash { Count }
+import ./count { Count }
 
 // The boundaries move 16 times for each capacity's worth of writes, so that a burst that's small
 // beside the drive doesn't upset them. A tiny drive still waits for enough writes to go by.

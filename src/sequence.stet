@@ -1,7 +1,7 @@
 // Ordinary writes to consecutive addresses, one after another. Their pages are likely to be
 // replaced together, so they share one prediction, whatever their own ranges have learned.
 
-import ./flash { Count }
+import ./count { Count }
 import ./life { Life }
 
 pub type Sequence {
