@@ -82,18 +82,33 @@ pub spec fn is_regrouped(
 ) -> Bool {
   original = before.tag_at(address) else return false
   copied = after.tag_at(address) else return false
-  if copied.written_at != original.written_at { return false }
-  if copied.group != group_among(boundaries, copied.predicted_life) { return false }
-
   age = now - original.written_at
+  is_overdue = age > original.predicted_life
+  keeps_prediction = copied.predicted_life == original.predicted_life
+    and copied.is_life_given == original.is_life_given
+
+  // Every copy keeps its time of writing, and goes to the group that its prediction selects.
+  is_placed = copied.written_at == original.written_at
+    and copied.group == group_among(boundaries, copied.predicted_life)
+
   selected = group_among(boundaries, original.predicted_life)
-  is_high_enough = selected > original.group or selected == boundaries.size
-  if age <= original.predicted_life or (original.is_life_given and is_high_enough) {
-    return copied.predicted_life == original.predicted_life
-      and copied.is_life_given == original.is_life_given
+  has_right_prediction = if not is_overdue {
+    // A page that hasn't outlived its prediction keeps it.
+    keeps_prediction
+  } else if original.is_life_given and is_move_up(original.group, selected, boundaries) {
+    // An overdue page keeps a life that the host gave, if that life moves it up anyway.
+    keeps_prediction
+  } else {
+    // Any other overdue page moves up, with a prediction of the drive's own that's beyond its age.
+    is_move_up(original.group, copied.group, boundaries)
+      and copied.predicted_life > age
+      and not copied.is_life_given
   }
 
-  copied.predicted_life > age
-    and not copied.is_life_given
-    and (copied.group > original.group or copied.group == boundaries.size)
+  is_placed and has_right_prediction
+}
+
+// Whether group `to` is longer-lived than `from`, or is the last, which has none above it.
+spec fn is_move_up(from: Int, to: Int, boundaries: [Life]) -> Bool {
+  to > from or to == boundaries.size
 }

@@ -44,14 +44,8 @@ pub fn Comparison.write(edit self, address: Int, contents: [u8]) fails AccessErr
   claim terminates
   claim succeeds
     == (0 <= address < @drive.options.capacity and contents.size == @drive.options.page_size)
-  claim if fails { identical(self, old self) } else { @drive.data_at(address) == contents }
-  claim if succeeds {
-    @drive.counts().host_writes == (old @drive).counts().host_writes + 1
-  }
-
-  claim every other: Int {
-    other == address or @drive.data_at(other) == (old @drive).data_at(other)
-  }
+  claim if fails { identical(self, old self) }
+  claim if succeeds { @drive.has_written(old @drive, address, contents) }
 
   @drive.write(address, contents)
   @single_stream.write(address, [])
@@ -72,15 +66,11 @@ pub fn Comparison.write_with_life(edit self, address: Int, contents: [u8], life:
     succeeds
   }
 
-  claim if fails { identical(self, old self) } else { @drive.data_at(address) == contents }
+  claim if fails { identical(self, old self) }
   claim if succeeds {
-    @drive.counts().host_writes == (old @drive).counts().host_writes + 1
+    @drive.has_written(old @drive, address, contents)
       and @drive.tag_at(address)?.predicted_life == life
       and @single_stream.tag_at(address)?.predicted_life == life
-  }
-
-  claim every other: Int {
-    other == address or @drive.data_at(other) == (old @drive).data_at(other)
   }
 
   @drive.write_with_life(address, contents, life)

@@ -1,5 +1,10 @@
 // Maps the host's addresses to pages of flash. This is the only module that changes the flash. It's
 // told where to put each page, and knows nothing of why, so a bad choice can't cost any data.
+//
+// Each lookup comes twice. `page_of`, `tag_of` and `read` are the code that runs, and need an
+// address on the drive. `page_at`, `tag_at` and `data_at` are what claims use. They never run, and
+// give none for any other Int, so a claim can speak of every address. They're written separately
+// so that one slip can't change both the code and the claim that checks it.
 
 import ./counter { count_one }
 import ./flash { Flash, Tag, max_pages }

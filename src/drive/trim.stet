@@ -50,11 +50,10 @@ pub fn Drive.trim(edit self, first: Int, count: Int) -> Size fails AccessError u
       and every Predictor.learn(_, earlier, _) returned _ { earlier < learned }
   }
 
+  // Only a range that held a discarded page has a new estimate.
   claim every address in 0..capacity {
     @predictor.predict(address) == prior.predictor.predict(address)
-      or any trimmed in first..first + count {
-        prior.tag_at(trimmed) is not none and @predictor.is_same_range(address, trimmed)
-      }
+      or prior.range_holds_data(address, first, first + count)
   }
 
   start: Size = @checked_address(first)
@@ -64,9 +63,8 @@ pub fn Drive.trim(edit self, first: Int, count: Int) -> Size fails AccessError u
   var discarded: Size = 0
   for address in start..start + count {
     invariant every other in 0..capacity {
-      @predictor.predict(other) == prior.predictor.predict(other) or any trimmed in first..address {
-        prior.tag_at(trimmed) is not none and @predictor.is_same_range(other, trimmed)
-      }
+      @predictor.predict(other) == prior.predictor.predict(other)
+        or prior.range_holds_data(other, first, address)
     }
 
     tag = @streams.store.tag_of(address) else continue
@@ -79,4 +77,11 @@ pub fn Drive.trim(edit self, first: Int, count: Int) -> Size fails AccessError u
 
   @discarded += discarded
   discarded
+}
+
+// Whether the range of `address` holds any data at the addresses from `first` up to `end`.
+spec fn Drive.range_holds_data(self, address: Int, first: Int, end: Int) -> Bool {
+  any held in first..end {
+    @tag_at(held) is not none and @predictor.is_same_range(address, held)
+  }
 }

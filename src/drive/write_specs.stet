@@ -3,7 +3,7 @@
 part of drive
 
 // Whether the data and the counts are those of `prior` after one more write.
-spec fn Drive.has_written(self, prior: Drive, address: Int, contents: [u8]) -> Bool {
+internal spec fn Drive.has_written(self, prior: Drive, address: Int, contents: [u8]) -> Bool {
   @host_writes == prior.host_writes + 1
     and @copies - prior.copies < @options.pages_per_block
     and @discarded == prior.discarded
