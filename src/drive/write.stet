@@ -106,6 +106,8 @@ fn Drive.place(edit self, address: u32, contents: [u8], prediction: Prediction) 
 fn Drive.learn_from_overwrite(edit self, address: u32) {
   proved require address < @options.capacity
 
+  claim @has_learned(old self, address)
+
   if @streams.store.tag_of(address) is some(replaced) {
     @predictor.learn(address, @host_writes - replaced.written_at)
   }
