@@ -1,12 +1,33 @@
 # flashstreams
 
-A flash translation layer, as a Stet package. It predicts when each write will be overwritten, and
-puts pages that should die together in the same block, so that cleaning has less to copy. The flash
-is simulated in memory, with no power cuts or bad blocks.
+This Stet package is a flash translation layer: the part of a drive that decides where on the flash
+each write goes. It predicts when each write will be overwritten, and stores together the data that
+should be overwritten together, so that the drive has less to copy when it makes room. The flash is
+simulated in memory. You can run your own pattern of writes through it, and get a report of how much
+copying that saved.
 
-## Using it
+## The words used here
 
-Add the package with `stet add PATH/TO/THIS/FOLDER mine/flashstreams`. Then:
+- The **host** is your program. It reads and writes one **page** of data at a time, at an **address**
+  from 0 up to the drive's capacity. It can also **trim** addresses, which discards their data.
+- Flash can't be overwritten in place, so each write takes a new page. The page that it replaces is
+  then **dead**, and so is one that's trimmed. The others are **live**.
+- Pages can only be erased a whole **block** at a time. **Cleaning** makes room by copying a block's
+  live pages elsewhere and erasing it. Those **copies** are the cost that this package tries to cut.
+- A page's **life** is the number of your writes from its own to the overwrite or trim that ends it,
+  and its **age** is the number so far. A page that's overwritten by the very next write, or trimmed
+  before it, has a life of 1. Copies and trims don't count as time. `lasting` is the life of a page
+  that isn't expected to die.
+- A **range** is a run of neighboring addresses. The drive keeps one **estimate** of life for each.
+- A **group** takes the pages whose predicted lives lie between two **boundaries**, and fills blocks
+  of its own. Group 0 is the shortest-lived. A **single stream** is a drive with only one group.
+- A page's **tag** gives its group, its prediction and its time of writing. It's kept on the flash,
+  in the page's spare area.
+
+## An example
+
+In your own Stet project, run `stet add PATH/TO/THIS/FOLDER mine/flashstreams`, and put this in
+src/main.stet. A `Comparison` makes each write to a drive and to a single-stream twin.
 
 ```stet
 import mine/flashstreams { Comparison, Options }
@@ -24,54 +45,67 @@ fn main() {
 }
 ```
 
-A `Comparison` runs a drive beside a single-stream twin. If you don't need the report, use
-`Drive.new(options)`, which has the same `write`, `write_with_life` and `trim`. Once a trim has
-discarded a page, the report ends with a line that says how many.
+`stet run src/main.stet` prints the page that was read back, and then the report:
 
-| A `Drive`'s call | What it does |
+```text
+haul
+               host writes   copies  flash writes  erases  amplification
+single stream      125,000  307,503       432,503   6,503           3.46
+by lifetime        125,000        0       125,000   1,704           1.00
+Grouping saved 307,503 copies (100.0%).
+```
+
+Amplification is the number of flash writes for each of yours. Once a trim has discarded a page, the
+report ends with a line that says how many, such as "Trims discarded 1 page."
+
+The twin has the same flash and capacity, gets the same writes, lives and trims, and chooses blocks
+to clean in the same way. So the report shows the effect of grouping alone.
+
+## Calls and options
+
+If you don't need the report, use `Drive.new(options)`. A `Drive` has all of these calls. A
+`Comparison` has `write`, `write_with_life` and `trim`, and you reach the rest through its `drive`.
+
+| Call | What it does |
 |-|-|
-| `write(address, contents)` | Writes exactly one page. Fails for a bad address or size. |
-| `write_with_life(address, contents, life)` | The same, but this page takes `life` as its prediction. Also fails if that isn't from 1 to `lasting`. |
+| `write(address, contents)` | Writes exactly one page. This is an **ordinary** write, whose life the drive predicts. It fails for a bad address or size. |
+| `write_with_life(address, contents, life)` | Does the same, but this one page takes `life` as its prediction. It also fails if that isn't from 1 to `lasting`. |
 | `read(address)` | Returns the page, or none if it was never written or has been trimmed. |
-| `trim(first, count)` | Discards the data at a run of addresses, and returns how many held any. Fails if the run isn't all on the drive, or the count is negative. |
+| `trim(first, count)` | Discards the data at a run of addresses, and returns how many held any. It fails if the run isn't all on the drive, or the count is negative. |
 | `counts()` | Returns the host writes, copies, flash writes, erases and pages discarded so far. |
 | `addresses_used()` | Says how many addresses hold data now, without a search. |
 | `predicted_life(address)` | Returns the prediction that an ordinary write there would take now: how many writes its page should survive, or `lasting`. |
-| `group_for(life)`, `boundaries()` | Show how lives are grouped now. Group 0 is the shortest-lived. |
-| `tag(address)` | Returns a page's group, prediction and time of writing, and whether the prediction is a life that you gave. |
-| `predictor_bytes()` | Returns the size of the prediction tables: at most 3,056 bytes by default. |
+| `group_for(life)`, `boundaries()` | Show how lives are grouped now. |
+| `tag(address)` | Returns a page's tag, which also says whether the prediction is a life that you gave. |
+| `predictor_bytes()` | Returns the size of the prediction tables, which is at most 3,056 bytes by default. |
 
 | Option | Default | Meaning |
 |-|-|-|
-| `blocks` | | Erase blocks on the flash, which must have fewer than 2^32 pages. |
-| `capacity` | | Addresses that you can use. Two blocks for each group must be spare: see `options.max_capacity()`. |
-| `pages_per_block` | 64 | |
-| `page_size` | 4096 | Bytes in a page. With 0, the drive only counts. |
-| `groups` | 6 | Lifetime groups, each with its own open block. |
-| `ranges` | 1024 | Address ranges that the predictor tells apart, at two bytes each. |
-
-Each option but `page_size` is a `Count`, which is at least 1. Building `Options` with a 0 panics, so
-check a number from outside with `Count.of(n)`.
+| `blocks` | | The number of blocks on the flash. |
+| `capacity` | | The number of addresses that you can use. |
+| `pages_per_block` | 64 | The number of pages in a block. |
+| `page_size` | 4096 | The number of bytes in a page. With 0, the drive stores no data and only counts. |
+| `groups` | 6 | The number of groups, each with its own open block. |
+| `ranges` | 1024 | The most ranges that the drive tells apart, at two bytes each. A range has `capacity / ranges` addresses, rounded up. |
 
 ## How it works
 
-- **Predicting.** A page's spare area says when it was written, so an overwrite or a trim reveals
-  how long it lived. Each address range keeps a moving average of the logarithms of those lives. A
-  range that has seen no page die is predicted to last. If you know better, `write_with_life` says
-  how many writes one page will survive. Its range still learns only how long it really lived.
-- **Sequences.** Pages that are written one after another to consecutive addresses tend to die
-  together. So an ordinary `write` takes the prediction of a sequence's first page, even in another
-  range, if the write before it was ordinary too, went to the address just below, and left the
-  sequence with fewer pages than a block holds. Any other starts a new sequence, with its range's
-  estimate. A write that gives a life ends the sequence.
-- **Grouping.** The boundaries follow a fading histogram of recent predictions, which has two
-  buckets for each doubling of a life. Each group gets a similar share of the pages being written,
-  in whole buckets. Each time that the boundaries move, they leave no group unused while another
-  holds two buckets that are in use.
+- **Predicting.** A page's tag says when it was written, so an overwrite or a trim reveals how long
+  it lived. A range's estimate is a moving average of the logarithms of those lives. A range that
+  has seen no page die is predicted to last. If you know better, `write_with_life` says how many
+  writes one page will survive. Its range still learns only how long it really lived.
+- **Sequences.** Pages that are written one after another to consecutive addresses form a sequence,
+  and tend to die together. So an ordinary write takes the prediction of a sequence's first page,
+  even in another range, if the write before it was ordinary too, went to the address just below,
+  and left the sequence with fewer pages than a block holds. Any other starts a new sequence, with
+  its range's estimate. A write that gives a life ends the sequence.
+- **Grouping.** Each page goes to the group that its prediction selects when it's written or copied.
+  The boundaries follow a fading histogram of recent predictions, including the lives that you gave,
+  which has two buckets for each doubling of a life. Each group gets a similar share of the pages
+  being written, in whole buckets. Each time that the boundaries move, they leave no group unused
+  while another holds two buckets that are in use.
 - **When the boundaries move.** They all start at `lasting`, and move after every `capacity / 16` of
   your writes, rounded down, or every 64 if that's more. Copies, trims and refused writes don't count.
-  Until the next move, unlike lives can share a group while others are unused. With a capacity of
-  14,336, lives of 2 and 200 share one until write 896.
 - **Cleaning.** A write cleans at most one block. It prefers one with many dead pages that has
   stopped losing more. A live page there that has outlived its prediction is expected to live at
   least as long again, and moves up a group or more. That goes for a life that you gave too, unless
@@ -79,7 +113,10 @@ check a number from outside with `Count.of(n)`.
 
 ## What it saves
 
-demo/ is a mine truck with two sensor loops, route updates and lasting records.
+These figures are for the patterns named, against the single stream described above. Read them with
+the [limits](#limits) below.
+
+The demo is a mine truck with two sensor loops, route updates and lasting records. In this folder,
 `stet build demo/main.stet -o tmp/demo && tmp/demo` prints this, and then what the drive learned:
 
 ```text
@@ -89,12 +126,8 @@ by lifetime        528,000   86,047       614,047   9,089           1.16
 Grouping saved 626,327 copies (87.9%).
 ```
 
-The single stream here isn't the best that one could be. It chooses blocks to clean just as the grouped
-drive does, and one that cleans the emptiest block often copies less. On the database below, that
-would be 538,024 copies and not 764,334, so grouping without lives would save 52% and not 66%.
-
-`stet build bench/main.stet -o tmp/bench && tmp/bench` tries other patterns, on 4,096 blocks of which
-an eighth are spare. These are its copies for each host write:
+The benchmark, `stet build bench/main.stet -o tmp/bench && tmp/bench`, tries other patterns on 4,096
+blocks, of which an eighth are spare. These are its copies for each host write:
 
 | Pattern | Single stream | By lifetime |
 |-|-:|-:|
@@ -106,14 +139,14 @@ an eighth are spare. These are its copies for each host write:
 | Deleted clips, without trims | 1.90 | 1.83 |
 | The same clips, with trims | 0.22 | 0.22 |
 
-The clips have 10 pages each, in a file system that's 60% full. They're deleted in random order, so
-there's no life to predict, and nearly all of the saving comes from the trims.
+A clip is a file at consecutive addresses, such as a camera writes. These have 10 pages each, in a
+file system that's 60% full, and are deleted in random order.
 
-A write took 35 to 175 ns there, with its cleaning and any trims, but with no data to move.
+A write took about 30 to 200 ns there, with its cleaning and any trims, but with no data to move.
 
-Giving lives helps where one range mixes them. The database in tests/savings.tests keeps its index
-among its records. Its 414,336 writes cost the grouped drive 256,188 copies without lives, and 5,176
-with them.
+Giving lives helps where one range mixes them. tests/savings.tests has a database that keeps its
+index among its records. Its 414,336 writes cost the single stream 764,334 copies. They cost the
+grouped drive 256,188 without lives, and 5,176 with them.
 
 Sequences help where clips are written and replaced whole. tests/clips.tests fills a drive of 256
 blocks and 14,336 addresses, and replaces 4,000 clips at random. These are its copies:
@@ -124,21 +157,49 @@ blocks and 14,336 addresses, and replaces 4,000 clips at random. These are its c
 | 50 | 170,094 | 158,654 |
 | 16 | 104,480 | 123,056 |
 
-The drive can't know where a clip ends, so this has limits:
+## Limits
+
+**The drive**
+- The flash never fails. No power cuts, bad blocks or wear are simulated.
+- The flash must have fewer than 2^32 pages, and at most 2^56 bytes. One that's allowed but doesn't
+  fit in the computer's memory ends the program.
+- Two blocks for each group must be spare. `options.max_capacity()` gives the capacity that's left.
+- Each option but `page_size` is a `Count`, which is from 1 to 2^32 - 1. Building `Options` with a 0
+  panics, so check a number from outside with `Count.of(n)`.
+
+**The figures**
+- The single stream isn't the best that one could be. It chooses blocks to clean just as the grouped
+  drive does, and one that cleans the emptiest block often copies less. On the database above, that
+  would be 538,024 copies and not 764,334, so grouping without lives would save 52% and not 66%.
+- The predictor keeps nothing in memory for each page, and relies on the tags. So a real device would
+  pay one read of a spare area for each page that's overwritten or discarded.
+
+**Where grouping doesn't help**
+- Pages that die in random order have no life to predict. In the benchmark, uniformly random writes
+  cost slightly more, and nearly all of the saving on deleted clips comes from the trims.
+- Grouping isn't free on a small drive, or one near its `max_capacity()`, where each group's two
+  blocks use up much of the spare room. On 96 blocks (`tmp/bench 96`) the truck still gains, but
+  random writes cost 6.07 copies against 3.28. Use fewer groups on such a drive.
+- Until the boundaries next move, unlike lives can share a group while others are unused. With a
+  capacity of 14,336, lives of 2 and 200 share one until write 896.
+- Groups get similar shares of the writes, and not lives that are alike. So when predictions are
+  widely spread, a light sensor loop can share a group with pages that live 40 times as long.
+- Only an overwrite or a trim teaches a range, so its estimate doesn't rise while it's idle. A loop
+  that stopped a million writes ago is still predicted its old life.
+- A page that outlives its prediction moves when its block is next cleaned, and no sooner.
+
+**Clips, whose ends the drive can't know**
 - Other writes in the middle of a clip break its sequence.
 - Short clips that are replaced at random can still cost more than on a single stream.
-- If the boundaries move partway through a clip, its later pages can go to another group. With a
-  capacity of 14,272, the 64-page clips cost 95,083 copies against none. A capacity that's a multiple
-  of 1,024 keeps the moves between such clips.
-
-Grouping isn't free on a small drive, or one near its `max_capacity()`, where each group's two blocks
-use up much of the spare room. On 96 blocks (`tmp/bench 96`) the truck still gains, but random writes
-cost 6.07 copies against 3.28. Use fewer groups on such a drive.
+- A sequence keeps its first page's prediction, but not its group. So if the boundaries move partway
+  through a clip, its later pages can go to another group. With a capacity of 14,272, the 64-page
+  clips above cost 95,083 copies against none. A capacity that's a multiple of 1,024 keeps the moves
+  between such clips.
 
 ## What's proved
 
-These hold for every drive that the options allow, after any trims and writes of either kind. Lives
-and ages are counted in your writes, and a longer-lived group is one with a higher number.
+`stet prove --thorough` proves these rules. They hold for every drive that the options allow, after
+any trims and writes of either kind. A longer-lived group is one with a higher number.
 
 **Your data**
 - A read returns what was last written to its address, unless that has been trimmed. A write, and
@@ -201,16 +262,20 @@ and ages are counted in your writes, and a longer-lived group is one with a high
 
 ## What's only tested
 
-- How the report prints, with its amplification, its percentage saved and its line on trims. Tests
-  read each figure back from its row and column.
-- That cleaning chooses the best block, which is tested against a search of every block. It's only
-  proved to choose a full block that has a dead page.
-- That a discarded page counts in that choice just as an overwritten one does.
-- How far each life moves an estimate, and that the estimates' scale loses less than one part in 256.
-- How much copying is saved, on whole clips or any other pattern.
-- That a life that you gave changes no estimate when its page is trimmed. It's proved to change none
-  when the page is written, copied or overwritten.
-- That a `Comparison` predicts and places pages just as a `Drive` on its own would. It's proved to
-  keep your data, and to count each write once.
-- That the histogram follows the recent predictions and given lives, and how the groups are shared
-  out when there are more buckets in use than groups.
+`stet test --thorough` checks these on examples and on generated inputs, but they aren't proved.
+
+- The report prints the right figures, amplification, percentage saved and line on trims. Tests read
+  each figure back from its row and column.
+- Cleaning chooses the best block, which is tested against a search of every block. It's only proved
+  to choose a full block that has a dead page.
+- A discarded page counts in that choice just as an overwritten one does.
+- Each life moves an estimate as far as NOTES.md says, and the estimates' scale loses less than one
+  part in 256.
+- Grouping saves the copies that are given above for the demo, the database and whole clips. No
+  saving is proved for any pattern, and the benchmark's figures are only measured.
+- A life that you gave changes no estimate when its page is trimmed. It's proved to change none when
+  the page is written, copied or overwritten.
+- A `Comparison` predicts and places pages just as a `Drive` on its own would. It's proved to keep
+  your data, and to count each write once.
+- The histogram follows the recent predictions and given lives, and the groups get similar shares
+  when there are more buckets in use than groups.
