@@ -5,7 +5,8 @@ const max_exponent = 60
 // The life of a page that isn't expected to be overwritten or trimmed. No real age comes near it.
 pub const lasting = 1 << max_exponent
 
-// The number of host writes from a page's own to the one that replaces it.
+// The number of host writes from a page's own to the one that replaces it. A trim ends a life too,
+// as if the next write had replaced the page.
 pub type Life = Int where 1 <= it <= lasting
 
 // How long a page is expected to live, and whether the host gave that life.
