@@ -42,6 +42,11 @@ pub fn clean(edit streams: Streams, edit groups: Groups, now: Size) -> Size {
     invariant streams.blocks.room == reserve - copies
     invariant streams.unmarked_pages() == before.unmarked_pages() + copies
 
+    // No copy changes what any address reads.
+    invariant every address: Int {
+      streams.store.data_at(address) == before.store.data_at(address)
+    }
+
     // Each copy takes an address out of the victim, which had less than a block of them.
     invariant streams.store.addresses_in(victim) == before.store.addresses_in(victim) - copies
 

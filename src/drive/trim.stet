@@ -62,6 +62,9 @@ pub fn Drive.trim(edit self, first: Int, count: Int) -> Size fails AccessError u
 
   var discarded: Size = 0
   for address in start..start + count {
+    // Each discarded page frees one address.
+    invariant @streams.store.addresses_used == prior.streams.store.addresses_used - discarded
+
     invariant every other in 0..capacity {
       @predictor.predict(other) == prior.predictor.predict(other)
         or prior.range_holds_data(other, first, address)
